@@ -1,0 +1,49 @@
+// What each byte of a line means under each convention. Every character with a meaning is ASCII, so
+// the bytes of any other character pass through one at a time.
+
+pub type Convention = posix
+
+pub table Mark | byte: u8 {
+  single       | '\''
+  double       | '"'
+}
+
+// Where a reader is, between two bytes of a line.
+pub type Place = between_words | bare | quoted(Mark)
+
+// What a backslash means depends on what follows it, so a reader holds it back until then. An
+// action says what becomes of a byte, and of the backslashes that were held before it.
+pub type Action =
+  | hold       // The byte is one more backslash to hold.
+  | literal    // The backslashes and the byte are all text.
+  | escaped    // The byte is text, and so is one backslash for each pair.
+  | syntax     // The byte is dropped, and one backslash for each pair is text.
+  | separator  // The backslashes are text, and the byte ends the word.
+
+// Returns what to do with a byte, and where that leaves the reader. A byte is escaped if an odd
+// number of backslashes are held before it.
+pub fn interpret(
+  convention: Convention,
+  place: Place,
+  is_escaped: Bool,
+  byte: u8,
+) -> (Action, Place) {
+  match convention {
+    :posix => read_posix(place, is_escaped, byte)
+  }
+}
+
+table read_posix(place: Place, is_escaped: Bool, byte: u8) -> (Action, Place) {
+  :quoted(:single) | _     | '\''                      => (:syntax, :bare)
+  :quoted(:single) | _     | _                         => (:literal, place)
+  _                | true  | '\n'                      => (:syntax, place)
+  _                | false | '\\'                      => (:hold, place)
+  :quoted(:double) | true  | '$' or '`' or '"' or '\\' => (:escaped, place)
+  :quoted(:double) | false | '"'                       => (:syntax, :bare)
+  :quoted(:double) | _     | _                         => (:literal, place)
+  _                | true  | _                         => (:escaped, :bare)
+  _                | false | '\''                      => (:syntax, :quoted(:single))
+  _                | false | '"'                       => (:syntax, :quoted(:double))
+  _                | false | ' ' or '\t' or '\n'       => (:separator, :between_words)
+  _                | false | _                         => (:literal, :bare)
+}

@@ -1,0 +1,76 @@
+// Reads a line a byte at a time, and collects its words.
+
+import ./conventions { Convention, Mark, Place }
+
+// A quote that hasn't been closed. `at` is the position of its opening mark.
+pub data OpenQuote { mark: Mark, at: Size }
+
+// Why a line needs more input. `escape` has the position of the backslash that ends the line.
+pub type Incomplete = quote(OpenQuote) | escape(Size)
+
+pub Incomplete is Shown {
+  fn text(self) -> Text {
+    match self {
+      :quote(open) => "the {open.mark.name} quote at byte {open.at} isn't closed"
+      :escape(at) => "the backslash at byte {at} has nothing to escape"
+    }
+  }
+}
+
+// The words of a line that may not be finished. If it isn't, the last word is the unfinished one.
+pub data Partial { words: List<Text>, incomplete: Incomplete? }
+
+type Reader {
+  convention: Convention,
+  at: Size = 0,
+  place: Place = :between_words,
+  // The backslashes just before `at`, whose meaning isn't known yet.
+  held: Size = 0,
+  // Where the latest quote opened.
+  opened_at: Size = 0,
+  // The word that's being read.
+  bytes: List<u8> = [],
+  words: List<Text> = [],
+}
+
+pub fn read(line: Str, convention: Convention) -> Partial {
+  var reader = Reader { convention }
+  for byte in line.bytes { reader.push(byte) }
+  reader.finish()
+}
+
+fn Reader.push(edit self, byte: u8) {
+  (action, next) = conventions.interpret(@convention, @place, @held % 2 == 1, byte)
+  match action {
+    :hold => {}
+    :literal | :separator => @keep_backslashes(@held)
+    :escaped | :syntax => @keep_backslashes(@held / 2)
+  }
+
+  if action is :literal | :escaped { @bytes.push(byte) }
+  if action is :syntax and @place is not :quoted(_) and next is :quoted(_) { @opened_at = @at }
+  if action is :separator and @place is not :between_words { @end_word() }
+  @held = if action is :hold { @held + 1 } else { 0 }
+  @place = next
+  @at += 1
+}
+
+fn Reader.keep_backslashes(edit self, count: Size) {
+  for _ in 0..count { @bytes.push('\\') }
+}
+
+fn Reader.end_word(edit self) {
+  @words.push(@bytes.utf8() else panic("dropping ASCII from UTF-8 leaves it valid"))
+  @bytes.clear()
+}
+
+fn Reader.incomplete(self) -> Incomplete? {
+  if @place is :quoted(mark) { return :quote(OpenQuote { mark, at: @opened_at }) }
+  if @held > 0 { :escape(@at - @held) } else { none }
+}
+
+fn Reader.finish(take self) -> Partial {
+  incomplete = @incomplete()
+  if @place is not :between_words or @held > 0 { @end_word() }
+  Partial { words: @words, incomplete }
+}

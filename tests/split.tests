@@ -1,0 +1,45 @@
+import wordsplit { OpenQuote, split }
+
+fn posix(line: Str) -> List<Text> { split(line, :posix) }
+
+test "posix: blanks separate words" {
+  expect posix("").is_empty() and posix(" \t\n").is_empty()
+  expect posix("  cp\ta \n b ") == ["cp", "a", "b"]
+  expect posix("a\rb c\u{a0}d") == ["a\rb", "c\u{a0}d"]
+}
+
+test "posix: pieces that touch are one word" {
+  expect posix(`a"b c"'d e'\ f g`) == ["ab cd e f", "g"]
+  expect posix(`'' "" a'' ''""`) == ["", "", "a", ""]
+  expect posix(`é"日 本"\🙂`) == ["é日 本🙂"]
+}
+
+test "posix: what a backslash escapes depends on the quote" {
+  expect posix(`\a \\ \' \"`) == ["a", `\`, "'", `"`]
+  expect posix(`'\a\\' '\' '"'`) == [`\a\\`, `\`, `"`]
+  expect posix(`"\a\'" "\\" "\"" "\$"`) == [`\a\'`, `\`, `"`, "$"]
+  expect posix("\"\\`\"") == ["`"]
+}
+
+test "posix: a backslash joins two lines, except in single quotes" {
+  expect posix("a\\\nb \\\n \"c\\\nd\" 'e\\\nf' \\\n") == ["ab", "cd", "e\\\nf"]
+}
+
+test "posix: nothing is expanded" {
+  expect posix(`$HOME ~ *.c $(a b) $'\n' #x;y|z`)
+    == ["$HOME", "~", "*.c", "$(a", "b)", `$\n`, "#x;y|z"]
+}
+
+test "posix: an unfinished line says where the trouble starts" {
+  expect posix(`a 'b' c'd "e`) fails :quote(OpenQuote { mark: :single, at: 7 })
+  expect posix(`é "b\"`) fails :quote(OpenQuote { mark: :double, at: 3 })
+  expect posix("\"a\\\nb\\") fails :quote(OpenQuote { mark: :double, at: 0 })
+  expect posix(`a \\\`) fails :escape(4)
+}
+
+test "an incomplete line explains itself" {
+  _ = posix(`a "b`) catch e { expect "{e}" == "the double quote at byte 2 isn't closed" }
+  _ = posix(`a \`) catch e {
+    expect "{e}" == "the backslash at byte 2 has nothing to escape"
+  }
+}
