@@ -1,15 +1,19 @@
 // What each byte of a line means under each convention. Every character with a meaning is ASCII, so
 // the bytes of any other character pass through one at a time.
 
-pub type Convention = posix
+pub type Convention =
+  | posix    // Single and double quotes with backslash escapes, as in a POSIX shell.
+  | windows  // Double quotes, and backslashes count only before one, as in Microsoft's C runtime.
+  | doubled  // Single and double quotes, written twice to stand for themselves. No other escapes.
 
 pub table Mark | byte: u8 {
   single       | '\''
   double       | '"'
 }
 
-// Where a reader is, between two bytes of a line.
-pub type Place = between_words | bare | quoted(Mark)
+// Where a reader is, between two bytes of a line. `just_closed` is for conventions in which the
+// same mark again would stand for itself, and leave the quote open after all.
+pub type Place = between_words | bare | quoted(Mark) | just_closed(Mark)
 
 // What a backslash means depends on what follows it, so a reader holds it back until then. An
 // action says what becomes of a byte, and of the backslashes that were held before it.
@@ -30,6 +34,8 @@ pub fn interpret(
 ) -> (Action, Place) {
   match convention {
     :posix => read_posix(place, is_escaped, byte)
+    :windows => read_windows(place, is_escaped, byte)
+    :doubled => read_doubled(place, byte)
   }
 }
 
@@ -46,4 +52,29 @@ table read_posix(place: Place, is_escaped: Bool, byte: u8) -> (Action, Place) {
   _                | false | '"'                       => (:syntax, :quoted(:double))
   _                | false | ' ' or '\t' or '\n'       => (:separator, :between_words)
   _                | false | _                         => (:literal, :bare)
+}
+
+table read_windows(place: Place, is_escaped: Bool, byte: u8) -> (Action, Place) {
+  :quoted(_)      | _     | '\\'        => (:hold, place)
+  :quoted(_)      | true  | '"'         => (:escaped, place)
+  :quoted(_)      | false | '"'         => (:syntax, :just_closed(:double))
+  :quoted(_)      | _     | _           => (:literal, place)
+  :just_closed(_) | _     | '"'         => (:escaped, :quoted(:double))
+  _               | _     | '\\'        => (:hold, :bare)
+  _               | true  | '"'         => (:escaped, :bare)
+  _               | false | '"'         => (:syntax, :quoted(:double))
+  _               | _     | ' ' or '\t' => (:separator, :between_words)
+  _               | _     | _           => (:literal, :bare)
+}
+
+table read_doubled(place: Place, byte: u8) -> (Action, Place) {
+  :quoted(:single)      | '\''                        => (:syntax, :just_closed(:single))
+  :quoted(:double)      | '"'                         => (:syntax, :just_closed(:double))
+  :quoted(_)            | _                           => (:literal, place)
+  :just_closed(:single) | '\''                        => (:escaped, :quoted(:single))
+  :just_closed(:double) | '"'                         => (:escaped, :quoted(:double))
+  _                     | '\''                        => (:syntax, :quoted(:single))
+  _                     | '"'                         => (:syntax, :quoted(:double))
+  _                     | ' ' or '\t' or '\n' or '\r' => (:separator, :between_words)
+  _                     | _                           => (:literal, :bare)
 }

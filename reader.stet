@@ -66,11 +66,14 @@ fn Reader.end_word(edit self) {
 
 fn Reader.incomplete(self) -> Incomplete? {
   if @place is :quoted(mark) { return :quote(OpenQuote { mark, at: @opened_at }) }
-  if @held > 0 { :escape(@at - @held) } else { none }
+  if @held > 0 and @convention is :posix { :escape(@at - @held) } else { none }
 }
 
 fn Reader.finish(take self) -> Partial {
   incomplete = @incomplete()
+
+  // On Windows, backslashes that come before no quote are text. A POSIX one is half an escape.
+  if @convention is :windows { @keep_backslashes(@held) }
   if @place is not :between_words or @held > 0 { @end_word() }
   Partial { words: @words, incomplete }
 }

@@ -1,6 +1,8 @@
 import wordsplit { OpenQuote, split }
 
 fn posix(line: Str) -> List<Text> { split(line, :posix) }
+fn windows(line: Str) -> List<Text> { split(line, :windows) }
+fn doubled(line: Str) -> List<Text> { split(line, :doubled) }
 
 test "posix: blanks separate words" {
   expect posix("").is_empty() and posix(" \t\n").is_empty()
@@ -35,6 +37,33 @@ test "posix: an unfinished line says where the trouble starts" {
   expect posix(`é "b\"`) fails :quote(OpenQuote { mark: :double, at: 3 })
   expect posix("\"a\\\nb\\") fails :quote(OpenQuote { mark: :double, at: 0 })
   expect posix(`a \\\`) fails :escape(4)
+}
+
+test "windows: the examples in Microsoft's documentation" {
+  expect windows(`"a b c" d e`) == ["a b c", "d", "e"]
+  expect windows(`"ab\"c" "\\" d`) == [`ab"c`, `\`, "d"]
+  expect windows(`a\\\b d"e f"g h`) == [`a\\\b`, "de fg", "h"]
+  expect windows(`a\\\"b c d`) == [`a\"b`, "c", "d"]
+  expect windows(`a\\\\"b c" d e`) == [`a\\b c`, "d", "e"]
+
+  // The last example there leaves its quote open.
+  expect windows(`a"b"" c d"`) == [`ab" c d`]
+  expect windows(`a"b"" c d`) fails :quote(OpenQuote { mark: :double, at: 1 })
+}
+
+test "windows: backslashes count only before a quote" {
+  expect windows(`\\host\dir\ \ C:\`) == [`\\host\dir\`, `\`, `C:\`]
+  expect windows(`copy "C:\my dir\"`) fails :quote(OpenQuote { mark: :double, at: 5 })
+}
+
+test "windows: single quotes and line breaks are ordinary" {
+  expect windows("'a\tb' c\nd \"\" %PATH%") == ["'a", "b'", "c\nd", "", "%PATH%"]
+}
+
+test "doubled: a quote is written twice, and a backslash is ordinary" {
+  expect doubled(`'it''s' "a ""b""" '""' "C:\my dir\"`) == ["it's", `a "b"`, `""`, `C:\my dir\`]
+  expect doubled("''\r\n'''' a'b'\"c\" \\") == ["", "'", "abc", `\`]
+  expect doubled(`a 'it''s`) fails :quote(OpenQuote { mark: :single, at: 2 })
 }
 
 test "an incomplete line explains itself" {
