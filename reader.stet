@@ -2,6 +2,18 @@
 
 import ./conventions { Convention, Mark, Place }
 
+// The bytes from `start` up to, but not including, `end`.
+pub data Span { start: Size, end: Size }
+
+pub data Word {
+  // The word without its quotes and escapes.
+  text: Text,
+  // Where the word is written in the line, with its quotes and escapes.
+  span: Span,
+  // For each byte of `text`, the position in the line that it was copied from.
+  sources: List<Size>,
+}
+
 // A quote that hasn't been closed. `at` is the position of its opening mark.
 pub data OpenQuote { mark: Mark, at: Size }
 
@@ -18,7 +30,7 @@ pub Incomplete is Shown {
 }
 
 // The words of a line that may not be finished. If it isn't, the last word is the unfinished one.
-pub data Partial { words: List<Text>, incomplete: Incomplete? }
+pub data Partial { words: List<Word>, incomplete: Incomplete? }
 
 type Reader {
   convention: Convention,
@@ -28,9 +40,11 @@ type Reader {
   held: Size = 0,
   // Where the latest quote opened.
   opened_at: Size = 0,
-  // The word that's being read.
+  // The word that's being read. Between words, `start` is where the next one could begin.
+  start: Size = 0,
   bytes: List<u8> = [],
-  words: List<Text> = [],
+  sources: List<Size> = [],
+  words: List<Word> = [],
 }
 
 pub fn read(line: Str, convention: Convention) -> Partial {
@@ -47,21 +61,30 @@ fn Reader.push(edit self, byte: u8) {
     :escaped | :syntax => @keep_backslashes(@held / 2)
   }
 
-  if action is :literal | :escaped { @bytes.push(byte) }
+  if action is :literal | :escaped { @keep(byte, @at) }
   if action is :syntax and @place is not :quoted(_) and next is :quoted(_) { @opened_at = @at }
   if action is :separator and @place is not :between_words { @end_word() }
+  if next is :between_words and action is not :hold { @start = @at + 1 }
   @held = if action is :hold { @held + 1 } else { 0 }
   @place = next
   @at += 1
 }
 
+fn Reader.keep(edit self, byte: u8, source: Size) {
+  @bytes.push(byte)
+  @sources.push(source)
+}
+
+// Adds the first `count` of the held backslashes to the word.
 fn Reader.keep_backslashes(edit self, count: Size) {
-  for _ in 0..count { @bytes.push('\\') }
+  for index in 0..count { @keep('\\', @at - @held + index) }
 }
 
 fn Reader.end_word(edit self) {
-  @words.push(@bytes.utf8() else panic("dropping ASCII from UTF-8 leaves it valid"))
+  text = @bytes.utf8() else panic("dropping ASCII from UTF-8 leaves it valid")
+  @words.push(Word { text, span: Span { start: @start, end: @at }, sources: @sources })
   @bytes.clear()
+  @sources.clear()
 }
 
 fn Reader.incomplete(self) -> Incomplete? {

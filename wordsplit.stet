@@ -9,12 +9,23 @@ import ./reader
 
 pub type Convention = conventions.Convention
 pub type Mark = conventions.Mark
+pub type Span = reader.Span
+pub type Word = reader.Word
+pub type Partial = reader.Partial
 pub type OpenQuote = reader.OpenQuote
 pub type Incomplete = reader.Incomplete
 
 // Returns the words of a line, without their quotes and escapes.
 pub fn split(line: Str, convention: Convention) -> List<Text> fails Incomplete {
-  partial = reader.read(line, convention)
+  parse(line, convention).map(word => word.text)
+}
+
+// Returns the same words as `split`, each with a map back to the line.
+pub fn parse(line: Str, convention: Convention) -> List<Word> fails Incomplete {
+  partial = parse_partial(line, convention)
   if partial.incomplete is some(reason) { fail reason }
   partial.words
 }
+
+// Like `parse`, but also returns the words of an unfinished line, as a highlighter needs.
+pub fn parse_partial(line: Str, convention: Convention) -> Partial { reader.read(line, convention) }
