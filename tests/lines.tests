@@ -1,0 +1,29 @@
+// Inputs that the other tests share.
+
+// One character of each kind that some convention treats in its own way.
+pub table Key | typed: Str {
+  letter      | "a"
+  space       | " "
+  single      | "'"
+  double      | "\""
+  backslash   | "\\"
+  newline     | "\n"
+  dollar      | "$"
+  accent      | "é"
+  tab         | "\t"
+  enter       | "\r"
+  backtick    | "`"
+}
+
+pub fn typed(keys: [Key]) -> Text { keys.map(key => key.typed).join("") }
+
+// Every text of up to `longest` characters, drawn from the first six keys.
+pub fn short_texts(longest: Size) -> List<Text> {
+  var all: List<Text> = [""], latest: List<Text> = [""]
+  for _ in 0..longest {
+    latest = latest.flat_map(text => Key.all[..6].map(key => "{text}{key.typed}"))
+    all.extend(latest)
+  }
+
+  all
+}
