@@ -6,6 +6,7 @@ pub module
 
 import ./conventions
 import ./reader
+import ./writer
 
 pub type Convention = conventions.Convention
 pub type Mark = conventions.Mark
@@ -29,3 +30,17 @@ pub fn parse(line: Str, convention: Convention) -> List<Word> fails Incomplete {
 
 // Like `parse`, but also returns the words of an unfinished line, as a highlighter needs.
 pub fn parse_partial(line: Str, convention: Convention) -> Partial { reader.read(line, convention) }
+
+// Writes a word so that `split` reads it back as that one word. It's quoted only if it needs to be.
+pub fn quote(word: Str, convention: Convention) -> Text { writer.quote(word, convention) }
+
+// Writes a line that `split` reads back as these words.
+pub fn join(words: [Str], convention: Convention) -> Text {
+  var line = ""
+  for index, word in words {
+    if index > 0 { line.push(' ') }
+    line.add(quote(word, convention))
+  }
+
+  line
+}
