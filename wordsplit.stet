@@ -5,6 +5,7 @@
 pub module
 
 import ./conventions
+import ./editor
 import ./reader
 import ./writer
 
@@ -15,6 +16,8 @@ pub type Word = reader.Word
 pub type Partial = reader.Partial
 pub type OpenQuote = reader.OpenQuote
 pub type Incomplete = reader.Incomplete
+pub type Location = editor.Location
+pub type BadCursor = editor.BadCursor
 
 // Returns the words of a line, without their quotes and escapes.
 pub fn split(line: Str, convention: Convention) -> List<Text> fails Incomplete {
@@ -43,4 +46,10 @@ pub fn join(words: [Str], convention: Convention) -> Text {
   }
 
   line
+}
+
+// Says which word and which open quote a cursor is in. The line needn't be finished. A cursor at 0
+// is before the first character, and one at `line.size` is after the last.
+pub fn locate(line: Str, cursor: Int, convention: Convention) -> Location fails BadCursor {
+  editor.locate(line, cursor, convention)
 }

@@ -27,3 +27,13 @@ pub fn short_texts(longest: Size) -> List<Text> {
 
   all
 }
+
+// Takes the cursor out of a line in which it's drawn as |.
+pub fn with_cursor(drawn: Str) -> (Text, Int) {
+  (before, after) = drawn.cut('|')
+  (before + (after else panic("no cursor is drawn")), before.size)
+}
+
+pub fn cursors(line: Str) -> List<Int> {
+  List.filled_by(line.size + 1, at => at).filter(at => line.is_boundary(at))
+}
