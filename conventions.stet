@@ -39,6 +39,16 @@ pub fn interpret(
   }
 }
 
+// Whether a byte ends a word, when it isn't quoted or escaped.
+pub fn is_blank(convention: Convention, byte: u8) -> Bool {
+  interpret(convention, :bare, false, byte).0 is :separator
+}
+
+// The quote that a byte opens, when it isn't quoted or escaped.
+pub fn opened_by(convention: Convention, byte: u8) -> Mark? {
+  if interpret(convention, :bare, false, byte).1 is :quoted(mark) { mark } else { none }
+}
+
 table read_posix(place: Place, is_escaped: Bool, byte: u8) -> (Action, Place) {
   :quoted(:single) | _     | '\''                      => (:syntax, :bare)
   :quoted(:single) | _     | _                         => (:literal, place)

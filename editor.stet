@@ -1,7 +1,8 @@
 // What a line editor asks about its cursor.
 
-import ./conventions { Convention }
-import ./reader { OpenQuote, Partial, Word }
+import ./conventions { Convention, Mark }
+import ./reader { OpenQuote, Partial, Span, Word }
+import ./writer
 
 // The cursor was outside the line, or inside a character.
 pub data BadCursor { at: Int }
@@ -24,9 +25,68 @@ pub data Location {
   quote: OpenQuote?,
 }
 
+pub data Completion {
+  // The new line, and a cursor that's just after the completed word.
+  line: Text,
+  cursor: Size,
+  // The same change as an edit to the old line, for an editor that has its own buffer.
+  replaced: Span,
+  inserted: Text,
+}
+
 pub fn locate(line: Str, cursor: Int, convention: Convention) -> Location fails BadCursor {
   before = read_before(line, cursor, convention)
   location_in(reader.read(line, convention), before, cursor)
+}
+
+pub fn complete(line: Str, cursor: Int, word: Str, convention: Convention) -> Completion
+    fails BadCursor {
+  before = read_before(line, cursor, convention)
+  whole = reader.read(line, convention)
+  here = location_in(whole, before, cursor)
+  replaced = if here.word is some(old_word) {
+    Span { start: old_word.span.start, end: replaced_end(line, cursor, here, whole) }
+  } else {
+    // A word that split a backslash from its line break would be escaped by it.
+    at = if before.incomplete is some(:escape(backslash)) { backslash } else { cursor }
+    Span { start: at, end: at }
+  }
+
+  quoted = match typed_mark(line, here, convention) {
+    some(mark) => writer.quote_with(word, convention, mark)
+    none => writer.quote(word, convention)
+  }
+
+  rest = line[replaced.end..]
+  would_touch = rest.get(0) is some(byte) and not conventions.is_blank(convention, byte)
+  inserted = if would_touch { "{quoted} " } else { quoted }
+  Completion {
+    line: "{line[..replaced.start]}{inserted}{rest}",
+    cursor: replaced.start + quoted.size,
+    replaced,
+    inserted,
+  }
+}
+
+// A completion replaces the whole of the cursor's word. But an unclosed quote makes that word seem
+// to run on into the next ones, as in `cp "my fi| "other file"`, and those mustn't be deleted.
+fn replaced_end(line: Str, cursor: Int, here: Location, whole: Partial) -> Size {
+  word_end = whole.words[here.index].span.end
+  if whole.incomplete is not some(:quote(_)) { return word_end }
+
+  // A mark that's right at the cursor was meant to close its quote, as in "C:\|" on Windows.
+  if here.quote is some(open) {
+    return if line.get(cursor) == open.mark.byte { cursor + 1 } else { cursor }
+  }
+
+  if word_end == line.size { cursor } else { word_end }
+}
+
+// The kind of quote that the user chose: the one that the cursor is in, or that begins the word.
+fn typed_mark(line: Str, here: Location, convention: Convention) -> Mark? {
+  if here.quote is some(open) { return open.mark }
+  word = try here.word
+  conventions.opened_by(convention, line[word.span.start])
 }
 
 fn read_before(line: Str, cursor: Int, convention: Convention) -> Partial fails BadCursor {

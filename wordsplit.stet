@@ -17,6 +17,7 @@ pub type Partial = reader.Partial
 pub type OpenQuote = reader.OpenQuote
 pub type Incomplete = reader.Incomplete
 pub type Location = editor.Location
+pub type Completion = editor.Completion
 pub type BadCursor = editor.BadCursor
 
 // Returns the words of a line, without their quotes and escapes.
@@ -52,4 +53,12 @@ pub fn join(words: [Str], convention: Convention) -> Text {
 // is before the first character, and one at `line.size` is after the last.
 pub fn locate(line: Str, cursor: Int, convention: Convention) -> Location fails BadCursor {
   editor.locate(line, cursor, convention)
+}
+
+// Puts `word` in place of the cursor's word, or inserts it if the cursor is between words. Pass the
+// whole word, unquoted. It's written in the kind of quote that the user began, which is then
+// closed.
+pub fn complete(line: Str, cursor: Int, word: Str, convention: Convention) -> Completion
+    fails BadCursor {
+  editor.complete(line, cursor, word, convention)
 }
