@@ -14,6 +14,24 @@ pub data Word {
   sources: List<Size>,
 }
 
+// Each byte of the word is a byte of the line, and they come in order from inside its span.
+pub spec fn is_copied_from(word: Word, line: [u8]) -> Bool {
+  word.span.start < word.span.end <= line.size
+    and are_copies(word.text, word.sources, line, word.span.start, word.span.end)
+}
+
+spec fn are_copies(bytes: [u8], sources: [Size], line: [u8], start: Int, end: Int) -> Bool {
+  sources.size == bytes.size
+    and end <= line.size
+    and (every i, source in sources { start <= source < end and line[source] == bytes[i] })
+    and every i in 1..sources.size { sources[i - 1] < sources[i] }
+}
+
+// The words are in the line's order, and no two touch.
+pub spec fn are_apart(words: [Word]) -> Bool {
+  every i in 1..words.size { words[i - 1].span.end < words[i].span.start }
+}
+
 // A quote that hasn't been closed. `at` is the position of its opening mark.
 pub data OpenQuote { mark: Mark, at: Size }
 
@@ -33,6 +51,7 @@ pub Incomplete is Shown {
 pub data Partial { words: List<Word>, incomplete: Incomplete? }
 
 type Reader {
+  line: Str,
   convention: Convention,
   at: Size = 0,
   place: Place = :between_words,
@@ -48,12 +67,57 @@ type Reader {
 }
 
 pub fn read(line: Str, convention: Convention) -> Partial {
-  var reader = Reader { convention }
-  for byte in line.bytes { reader.push(byte) }
+  claim every word in result.words { is_copied_from(word, line) }
+  claim are_apart(result.words)
+  claim if result.incomplete is some(reason) { points_into(reason, line) }
+
+  var reader = Reader { line, convention }
+  while reader.at < line.size {
+    invariant reader.line == line and reader.is_sound()
+    decreases line.size - reader.at
+
+    reader.advance()
+  }
+
   reader.finish()
 }
 
-fn Reader.push(edit self, byte: u8) {
+// The line has that quote's mark, or that backslash, where it's said to be.
+pub spec fn points_into(reason: Incomplete, line: [u8]) -> Bool {
+  match reason {
+    :quote(open) => open.at < line.size and line[open.at] == open.mark.byte
+    :escape(at) => at == line.size - 1 and line[at] == '\\'
+  }
+}
+
+spec fn Reader.is_sound(self) -> Bool {
+  @start + @held <= @at <= @line.size
+    and (every i in @at - @held..@at { @line[i] == '\\' })
+    and match @convention {
+      :posix => @held <= Int(@place is not :quoted(:single)) and @place is not :just_closed(_)
+      :windows => @held == 0 or @place is :bare | :quoted(_)
+      :doubled => @held == 0
+    }
+    and match @place {
+      :between_words => @bytes.is_empty() and @start + @held == @at
+      :bare => @start < @at
+      :quoted(mark) | :just_closed(mark) => {
+        @start <= @opened_at < @at
+          and @line[@opened_at] == mark.byte
+          and (@convention is not :windows or mark is :double)
+      }
+    }
+    and are_copies(@bytes, @sources, @line, @start, @at - @held)
+    and (every word in @words { is_copied_from(word, @line) and word.span.end < @start })
+    and are_apart(@words)
+}
+
+fn Reader.advance(edit self) {
+  proved require @is_sound() and @at < @line.size
+  claim @is_sound() and @at == old @at + 1
+  claim @line == old @line and @convention == old @convention
+
+  byte = @line[@at]
   (action, next) = conventions.interpret(@convention, @place, @held % 2 == 1, byte)
   match action {
     :hold => {}
@@ -77,7 +141,16 @@ fn Reader.keep(edit self, byte: u8, source: Size) {
 
 // Adds the first `count` of the held backslashes to the word.
 fn Reader.keep_backslashes(edit self, count: Size) {
-  for index in 0..count { @keep('\\', @at - @held + index) }
+  proved require count <= @held <= @at
+  claim @bytes == old @bytes + repeated_byte('\\', count)
+  claim @sources == old @sources + range_list(@at - @held, @at - @held + count)
+
+  for index in 0..count {
+    invariant @bytes == old @bytes + repeated_byte('\\', index)
+    invariant @sources == old @sources + range_list(@at - @held, @at - @held + index)
+
+    @keep('\\', @at - @held + index)
+  }
 }
 
 fn Reader.end_word(edit self) {
@@ -93,6 +166,11 @@ fn Reader.incomplete(self) -> Incomplete? {
 }
 
 fn Reader.finish(take self) -> Partial {
+  proved require @is_sound() and @at == @line.size
+  claim every word in result.words { is_copied_from(word, old @line) }
+  claim are_apart(result.words)
+  claim if result.incomplete is some(reason) { points_into(reason, old @line) }
+
   incomplete = @incomplete()
 
   // On Windows, backslashes that come before no quote are text. A POSIX one is half an escape.

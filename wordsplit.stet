@@ -27,13 +27,25 @@ pub fn split(line: Str, convention: Convention) -> List<Text> fails Incomplete {
 
 // Returns the same words as `split`, each with a map back to the line.
 pub fn parse(line: Str, convention: Convention) -> List<Word> fails Incomplete {
+  claim if succeeds {
+    every word in result { reader.is_copied_from(word, line) }
+  }
+
+  claim if succeeds { reader.are_apart(result) }
+
   partial = parse_partial(line, convention)
   if partial.incomplete is some(reason) { fail reason }
   partial.words
 }
 
 // Like `parse`, but also returns the words of an unfinished line, as a highlighter needs.
-pub fn parse_partial(line: Str, convention: Convention) -> Partial { reader.read(line, convention) }
+pub fn parse_partial(line: Str, convention: Convention) -> Partial {
+  claim every word in result.words { reader.is_copied_from(word, line) }
+  claim reader.are_apart(result.words)
+  claim if result.incomplete is some(reason) { reader.points_into(reason, line) }
+
+  reader.read(line, convention)
+}
 
 // Writes a word so that `split` reads it back as that one word. It's quoted only if it needs to be.
 pub fn quote(word: Str, convention: Convention) -> Text { writer.quote(word, convention) }
