@@ -1,6 +1,7 @@
 // Reads a line a byte at a time, and collects its words.
 
 import ./conventions { Convention, Mark, Place }
+import ./meaning { Reading }
 
 // The bytes from `start` up to, but not including, `end`.
 pub data Span { start: Size, end: Size }
@@ -70,10 +71,13 @@ pub fn read(line: Str, convention: Convention) -> Partial {
   claim every word in result.words { is_copied_from(word, line) }
   claim are_apart(result.words)
   claim if result.incomplete is some(reason) { points_into(reason, line) }
+  claim is_ending(result, meaning.reading(line, convention), convention)
 
   var reader = Reader { line, convention }
   while reader.at < line.size {
     invariant reader.line == line and reader.is_sound()
+    invariant reader.convention == convention
+    invariant reader.reading() == meaning.reading(line.bytes[..reader.at], convention)
     decreases line.size - reader.at
 
     reader.advance()
@@ -88,6 +92,18 @@ pub spec fn points_into(reason: Incomplete, line: [u8]) -> Bool {
     :quote(open) => open.at < line.size and line[open.at] == open.mark.byte
     :escape(at) => at == line.size - 1 and line[at] == '\\'
   }
+}
+
+pub spec fn texts(words: [Word]) -> List<List<u8>> { words.map(word => word.text.bytes) }
+
+// Whether this is what a line comes to, when its reading ends at `end`.
+pub spec fn is_ending(partial: Partial, end: Reading, convention: Convention) -> Bool {
+  (partial.incomplete is none) == meaning.is_finished(end, convention)
+    and if partial.incomplete is none { texts(partial.words) == meaning.words_of(end) }
+}
+
+spec fn Reader.reading(self) -> Reading {
+  Reading { place: @place, held: @held, word: @bytes, words: texts(@words) }
 }
 
 spec fn Reader.is_sound(self) -> Bool {
@@ -116,6 +132,7 @@ fn Reader.advance(edit self) {
   proved require @is_sound() and @at < @line.size
   claim @is_sound() and @at == old @at + 1
   claim @line == old @line and @convention == old @convention
+  claim @reading() == meaning.step((old self).reading(), @line[old @at], @convention)
 
   byte = @line[@at]
   (action, next) = conventions.interpret(@convention, @place, @held % 2 == 1, byte)
@@ -170,6 +187,7 @@ fn Reader.finish(take self) -> Partial {
   claim every word in result.words { is_copied_from(word, old @line) }
   claim are_apart(result.words)
   claim if result.incomplete is some(reason) { points_into(reason, old @line) }
+  claim is_ending(result, (old self).reading(), old @convention)
 
   incomplete = @incomplete()
 

@@ -6,6 +6,7 @@ pub module
 
 import ./conventions
 import ./editor
+import ./meaning
 import ./reader
 import ./writer
 
@@ -22,6 +23,10 @@ pub type BadCursor = editor.BadCursor
 
 // Returns the words of a line, without their quotes and escapes.
 pub fn split(line: Str, convention: Convention) -> List<Text> fails Incomplete {
+  spec end = meaning.reading(line, convention)
+  claim succeeds == meaning.is_finished(end, convention)
+  claim if succeeds { result.map(word => word.bytes) == meaning.words_of(end) }
+
   parse(line, convention).map(word => word.text)
 }
 
@@ -52,10 +57,21 @@ pub fn quote(word: Str, convention: Convention) -> Text { writer.quote(word, con
 
 // Writes a line that `split` reads back as these words.
 pub fn join(words: [Str], convention: Convention) -> Text {
+  claim meaning.is_finished(meaning.reading(result, convention), convention)
+  claim meaning.words_of(meaning.reading(result, convention)) == words.map(word => word.bytes)
+
   var line = ""
   for index, word in words {
+    spec end = meaning.reading(line, convention)
+
+    invariant meaning.is_finished(end, convention)
+    invariant if index == 0 { line.is_empty() } else { end.place is not :between_words }
+    invariant meaning.words_of(end) == words[..index].map(each => each.bytes)
+
     if index > 0 { line.push(' ') }
-    line.add(quote(word, convention))
+    quoted = quote(word, convention)
+    proof meaning.starts_afresh(line, quoted, convention)
+    line.add(quoted)
   }
 
   line

@@ -1,10 +1,31 @@
 // Writes words so that a reader gets them back.
 
 import ./conventions { Convention, Mark }
+import ./meaning { Reading, reading }
+
+// Whether `written` is a finished line of just this word, with no blank after it.
+pub spec fn spells(written: [u8], word: [u8], convention: Convention) -> Bool {
+  end = reading(written, convention)
+  meaning.is_finished(end, convention)
+    and end.place is not :between_words
+    and end.words.is_empty()
+    and end.word + repeated_byte('\\', end.held) == word
+}
+
+// Whether `written` is an open quote that holds `text`, and then `held` backslashes.
+spec fn is_open(written: [u8], text: [u8], held: Int, convention: Convention, mark: Mark) -> Bool {
+  reading(written, convention) == Reading { place: :quoted(mark), held, word: text, words: [] }
+}
 
 // Writes a word as it is if that's safe, and otherwise in the convention's usual quotes.
 pub fn quote(word: Str, convention: Convention) -> Text {
-  if can_be_bare(word, convention) { return word }
+  claim spells(result, word, convention)
+
+  if can_be_bare(word, convention) {
+    proof bare_word_spells_itself(word, convention)
+    return word
+  }
+
   quote_with(word, convention, if convention is :posix { :single } else { :double })
 }
 
@@ -27,6 +48,7 @@ fn is_plain_in_shell(byte: u8) -> Bool {
 // Writes a word between two of `mark`.
 pub fn quote_with(word: Str, convention: Convention, mark: Mark) -> Text {
   require convention is not :windows or mark is :double
+  claim spells(result, word, convention)
 
   var out: List<u8> = [mark.byte]
   match convention {
@@ -40,7 +62,12 @@ pub fn quote_with(word: Str, convention: Convention, mark: Mark) -> Text {
 }
 
 fn add_posix(edit out: List<u8>, word: [u8], mark: Mark) {
-  for byte in word {
+  proved require is_open(out, [], 0, :posix, mark)
+  claim is_open(out, word, 0, :posix, mark)
+
+  for at, byte in word {
+    invariant is_open(out, word[..at], 0, :posix, mark)
+
     // Nothing can be escaped in single quotes, so they're closed around an escaped one.
     if mark is :single and byte == '\'' { out.extend(`'\'`) }
     if mark is :double and byte is '$' | '`' | '"' | '\\' { out.push('\\') }
@@ -50,19 +77,50 @@ fn add_posix(edit out: List<u8>, word: [u8], mark: Mark) {
 
 // Backslashes are doubled only where a quote follows them, and that includes the closing one.
 fn add_windows(edit out: List<u8>, word: [u8]) {
+  proved require is_open(out, [], 0, :windows, :double)
+  claim spells(out + ['"'], word, :windows)
+
   var backslashes: Size = 0
-  for byte in word {
+  for at, byte in word {
+    invariant backslashes <= at and word[at - backslashes..at] == repeated_byte('\\', backslashes)
+    invariant is_open(out, word[..at - backslashes], backslashes, :windows, :double)
+
+    proof backslashes_are_held(out, backslashes + 1)
     if byte == '"' { out.grow_by(backslashes + 1, '\\') }
     out.push(byte)
     backslashes = if byte == '\\' { backslashes + 1 } else { 0 }
   }
 
+  proof backslashes_are_held(out, backslashes)
   out.grow_by(backslashes, '\\')
 }
 
 fn add_doubled(edit out: List<u8>, word: [u8], mark: Mark) {
-  for byte in word {
+  proved require is_open(out, [], 0, :doubled, mark)
+  claim is_open(out, word, 0, :doubled, mark)
+
+  for at, byte in word {
+    invariant is_open(out, word[..at], 0, :doubled, mark)
+
     if byte == mark.byte { out.push(byte) }
     out.push(byte)
   }
+}
+
+proof fn bare_word_spells_itself(word: [u8], convention: Convention) {
+  require word.size <= 1 << 48, can_be_bare(word, convention)
+  claim spells(word, word, convention) and reading(word, convention).place is :bare
+
+  if word.size > 1 { bare_word_spells_itself(word[..word.size - 1], convention) }
+}
+
+proof fn backslashes_are_held(written: [u8], count: Int) {
+  spec before = reading(written, :windows)
+
+  require count >= 0, before.place is :quoted(_)
+
+  claim reading(written + repeated_byte('\\', count), :windows)
+    == Reading { ..before, held: before.held + count }
+
+  if count > 0 { backslashes_are_held(written, count - 1) }
 }

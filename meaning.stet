@@ -1,0 +1,53 @@
+// What a line means, apart from its positions. The reader is proved to find these words, and the
+// writer to write lines that have the words that it was given. Nothing here is compiled.
+
+import ./conventions { Convention, Place }
+
+// What's known after the first bytes of a line.
+pub spec data Reading { place: Place, held: Int, word: List<u8>, words: List<List<u8>> }
+
+pub spec fn reading(line: [u8], convention: Convention) -> Reading {
+  claim result.held >= 0
+
+  last = line.last() else return Reading { place: :between_words, held: 0, word: [], words: [] }
+  step(reading(line[..line.size - 1], convention), last, convention)
+}
+
+pub spec fn step(before: Reading, byte: u8, convention: Convention) -> Reading {
+  (action, place) = conventions.interpret(convention, before.place, before.held % 2 == 1, byte)
+  with_all = before.word + repeated_byte('\\', before.held)
+  with_half = before.word + repeated_byte('\\', before.held / 2)
+  match action {
+    :hold => Reading { place, held: before.held + 1, word: before.word, words: before.words }
+    :literal => Reading { place, held: 0, word: with_all + [byte], words: before.words }
+    :escaped => Reading { place, held: 0, word: with_half + [byte], words: before.words }
+    :syntax => Reading { place, held: 0, word: with_half, words: before.words }
+    :separator => {
+      words = if before.place is :between_words { before.words } else { before.words + [with_all] }
+      Reading { place, held: 0, word: [], words }
+    }
+  }
+}
+
+// Whether a line may end here.
+pub spec fn is_finished(end: Reading, convention: Convention) -> Bool {
+  end.place is not :quoted(_) and (end.held == 0 or convention is not :posix)
+}
+
+// The words of a finished line.
+pub spec fn words_of(end: Reading) -> List<List<u8>> {
+  if end.place is :between_words { return end.words }
+  end.words + [end.word + repeated_byte('\\', end.held)]
+}
+
+// Between words, what came before doesn't change how the rest is read.
+pub proof fn starts_afresh(first: [u8], rest: [u8], convention: Convention) {
+  spec before = reading(first, convention)
+  spec alone = reading(rest, convention)
+
+  require before.place is :between_words, before.held == 0, before.word.is_empty()
+
+  claim reading(first + rest, convention) == Reading { ..alone, words: before.words + alone.words }
+
+  if rest.size > 0 { starts_afresh(first, rest[..rest.size - 1], convention) }
+}
