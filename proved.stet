@@ -3,7 +3,6 @@
 import ./wordsplit { Convention, join, split }
 
 pub proof fn joined_words_split_back(words: [Str], convention: Convention) {
-  claim if join(words, convention) returns line {
-    if split(line, convention) returns again { again == words }
-  }
+  // A call in a claim has to succeed, so this also says that a joined line is never incomplete.
+  claim split(join(words, convention), convention) == words
 }

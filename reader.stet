@@ -2,6 +2,7 @@
 
 import ./conventions { Convention, Mark, Place }
 import ./meaning { Reading }
+import ./utf8_lemmas { cut_before_ascii, join_around_ascii }
 
 // The bytes from `start` up to, but not including, `end`.
 pub data Span { start: Size, end: Size }
@@ -126,6 +127,8 @@ spec fn Reader.is_sound(self) -> Bool {
     and are_copies(@bytes, @sources, @line, @start, @at - @held)
     and (every word in @words { is_copied_from(word, @line) and word.span.end < @start })
     and are_apart(@words)
+    and is_utf8(@bytes + @line.bytes[@at..])
+    and (@held == 0 or is_utf8(@bytes) and is_utf8(@line.bytes[@at..]))
 }
 
 fn Reader.advance(edit self) {
@@ -136,6 +139,20 @@ fn Reader.advance(edit self) {
 
   byte = @line[@at]
   (action, next) = conventions.interpret(@convention, @place, @held % 2 == 1, byte)
+  spec rest = @line.bytes[@at..]
+  prove @bytes + [byte] + rest[1..] == @bytes + rest
+  proof {
+    if byte < 128 { cut_before_ascii(@bytes, rest) }
+    if byte < 128 or @held > 0 {
+      join_around_ascii(@bytes, repeated_byte('\\', @held), rest)
+      join_around_ascii(@bytes, repeated_byte('\\', @held / 2), rest)
+    }
+
+    if byte < 128 {
+      join_around_ascii(@bytes, repeated_byte('\\', @held / 2), rest[1..])
+    }
+  }
+
   match action {
     :hold => {}
     :literal | :separator => @keep_backslashes(@held)
@@ -171,7 +188,9 @@ fn Reader.keep_backslashes(edit self, count: Size) {
 }
 
 fn Reader.end_word(edit self) {
-  text = @bytes.utf8() else panic("dropping ASCII from UTF-8 leaves it valid")
+  proved require is_utf8(@bytes)
+
+  text = @bytes.utf8() else never
   @words.push(Word { text, span: Span { start: @start, end: @at }, sources: @sources })
   @bytes.clear()
   @sources.clear()
@@ -192,6 +211,7 @@ fn Reader.finish(take self) -> Partial {
   incomplete = @incomplete()
 
   // On Windows, backslashes that come before no quote are text. A POSIX one is half an escape.
+  proof join_around_ascii(@bytes, repeated_byte('\\', @held), [])
   if @convention is :windows { @keep_backslashes(@held) }
   if @place is not :between_words or @held > 0 { @end_word() }
   Partial { words: @words, incomplete }

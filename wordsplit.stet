@@ -24,6 +24,8 @@ pub type BadCursor = editor.BadCursor
 // Returns the words of a line, without their quotes and escapes.
 pub fn split(line: Str, convention: Convention) -> List<Text> fails Incomplete {
   spec end = meaning.reading(line, convention)
+  claim never panics
+  claim terminates
   claim succeeds == meaning.is_finished(end, convention)
   claim if succeeds { result.map(word => word.bytes) == meaning.words_of(end) }
 
@@ -57,6 +59,8 @@ pub fn quote(word: Str, convention: Convention) -> Text { writer.quote(word, con
 
 // Writes a line that `split` reads back as these words.
 pub fn join(words: [Str], convention: Convention) -> Text {
+  claim never panics
+  claim terminates
   claim meaning.is_finished(meaning.reading(result, convention), convention)
   claim meaning.words_of(meaning.reading(result, convention)) == words.map(word => word.bytes)
 

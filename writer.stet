@@ -2,6 +2,7 @@
 
 import ./conventions { Convention, Mark }
 import ./meaning { Reading, reading }
+import ./utf8_lemmas { cut_before_ascii, join_around_ascii }
 
 // Whether `written` is a finished line of just this word, with no blank after it.
 pub spec fn spells(written: [u8], word: [u8], convention: Convention) -> Bool {
@@ -58,15 +59,22 @@ pub fn quote_with(word: Str, convention: Convention, mark: Mark) -> Text {
   }
 
   out.push(mark.byte)
-  out.utf8() else panic("adding ASCII beside ASCII leaves UTF-8 valid")
+  out.utf8() else never
 }
 
 fn add_posix(edit out: List<u8>, word: [u8], mark: Mark) {
   proved require is_open(out, [], 0, :posix, mark)
-  claim is_open(out, word, 0, :posix, mark)
+  proved require is_utf8(out + word)
+  claim is_open(out, word, 0, :posix, mark) and is_utf8(out)
 
   for at, byte in word {
-    invariant is_open(out, word[..at], 0, :posix, mark)
+    invariant is_open(out, word[..at], 0, :posix, mark) and is_utf8(out + word[at..])
+
+    proof if byte < 128 {
+      cut_before_ascii(out, word[at..])
+      join_around_ascii(out, `'\'`, word[at..])
+      join_around_ascii(out, ['\\'], word[at..])
+    }
 
     // Nothing can be escaped in single quotes, so they're closed around an escaped one.
     if mark is :single and byte == '\'' { out.extend(`'\'`) }
@@ -78,12 +86,19 @@ fn add_posix(edit out: List<u8>, word: [u8], mark: Mark) {
 // Backslashes are doubled only where a quote follows them, and that includes the closing one.
 fn add_windows(edit out: List<u8>, word: [u8]) {
   proved require is_open(out, [], 0, :windows, :double)
-  claim spells(out + ['"'], word, :windows)
+  proved require is_utf8(out + word)
+  claim spells(out + ['"'], word, :windows) and is_utf8(out)
 
   var backslashes: Size = 0
   for at, byte in word {
     invariant backslashes <= at and word[at - backslashes..at] == repeated_byte('\\', backslashes)
     invariant is_open(out, word[..at - backslashes], backslashes, :windows, :double)
+    invariant is_utf8(out + word[at..])
+
+    proof if byte < 128 {
+      cut_before_ascii(out, word[at..])
+      join_around_ascii(out, repeated_byte('\\', backslashes + 1), word[at..])
+    }
 
     proof backslashes_are_held(out, backslashes + 1)
     if byte == '"' { out.grow_by(backslashes + 1, '\\') }
@@ -92,15 +107,22 @@ fn add_windows(edit out: List<u8>, word: [u8]) {
   }
 
   proof backslashes_are_held(out, backslashes)
+  proof join_around_ascii(out, repeated_byte('\\', backslashes), [])
   out.grow_by(backslashes, '\\')
 }
 
 fn add_doubled(edit out: List<u8>, word: [u8], mark: Mark) {
   proved require is_open(out, [], 0, :doubled, mark)
-  claim is_open(out, word, 0, :doubled, mark)
+  proved require is_utf8(out + word)
+  claim is_open(out, word, 0, :doubled, mark) and is_utf8(out)
 
   for at, byte in word {
-    invariant is_open(out, word[..at], 0, :doubled, mark)
+    invariant is_open(out, word[..at], 0, :doubled, mark) and is_utf8(out + word[at..])
+
+    proof if byte < 128 {
+      cut_before_ascii(out, word[at..])
+      join_around_ascii(out, [byte], word[at..])
+    }
 
     if byte == mark.byte { out.push(byte) }
     out.push(byte)
