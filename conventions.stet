@@ -11,6 +11,10 @@ pub table Mark | byte: u8 {
   double       | '"'
 }
 
+pub spec fn has_mark(convention: Convention, mark: Mark) -> Bool {
+  convention is not :windows or mark is :double
+}
+
 // Where a reader is, between two bytes of a line. `just_closed` is for conventions in which the
 // same mark again would stand for itself, and leave the quote open after all.
 pub type Place = between_words | bare | quoted(Mark) | just_closed(Mark)

@@ -45,7 +45,10 @@ pub fn complete(line: Str, cursor: Int, word: Str, convention: Convention) -> Co
   whole = reader.read(line, convention)
   here = location_in(whole, before, cursor)
   replaced = if here.word is some(old_word) {
-    Span { start: old_word.span.start, end: replaced_end(line, cursor, here, whole) }
+    Span {
+      start: old_word.span.start,
+      end: replaced_end(line, cursor, old_word, here.quote, whole),
+    }
   } else {
     // A word that split a backslash from its line break would be escaped by it.
     at = if before.incomplete is some(:escape(backslash)) { backslash } else { cursor }
@@ -70,12 +73,12 @@ pub fn complete(line: Str, cursor: Int, word: Str, convention: Convention) -> Co
 
 // A completion replaces the whole of the cursor's word. But an unclosed quote makes that word seem
 // to run on into the next ones, as in `cp "my fi| "other file"`, and those mustn't be deleted.
-fn replaced_end(line: Str, cursor: Int, here: Location, whole: Partial) -> Size {
-  word_end = whole.words[here.index].span.end
+fn replaced_end(line: Str, cursor: Size, word: Word, quote: OpenQuote?, whole: Partial) -> Size {
+  word_end = word.span.end
   if whole.incomplete is not some(:quote(_)) { return word_end }
 
   // A mark that's right at the cursor was meant to close its quote, as in "C:\|" on Windows.
-  if here.quote is some(open) {
+  if quote is some(open) {
     return if line.get(cursor) == open.mark.byte { cursor + 1 } else { cursor }
   }
 
@@ -84,6 +87,8 @@ fn replaced_end(line: Str, cursor: Int, here: Location, whole: Partial) -> Size 
 
 // The kind of quote that the user chose: the one that the cursor is in, or that begins the word.
 fn typed_mark(line: Str, here: Location, convention: Convention) -> Mark? {
+  proved require if here.word is some(word) { word.span.start < line.size }
+
   if here.quote is some(open) { return open.mark }
   word = try here.word
   conventions.opened_by(convention, line[word.span.start])

@@ -17,8 +17,10 @@ pub data Word {
 }
 
 // Each byte of the word is a byte of the line, and they come in order from inside its span.
-pub spec fn is_copied_from(word: Word, line: [u8]) -> Bool {
+pub spec fn is_copied_from(word: Word, line: Str) -> Bool {
   word.span.start < word.span.end <= line.size
+    and line.is_boundary(word.span.start)
+    and line.is_boundary(word.span.end)
     and are_copies(word.text, word.sources, line, word.span.start, word.span.end)
 }
 
@@ -72,6 +74,7 @@ pub fn read(line: Str, convention: Convention) -> Partial {
   claim every word in result.words { is_copied_from(word, line) }
   claim are_apart(result.words)
   claim if result.incomplete is some(reason) { points_into(reason, line) }
+  claim if result.incomplete is some(:quote(open)) { conventions.has_mark(convention, open.mark) }
   claim is_ending(result, meaning.reading(line, convention), convention)
 
   var reader = Reader { line, convention }
@@ -109,6 +112,7 @@ spec fn Reader.reading(self) -> Reading {
 
 spec fn Reader.is_sound(self) -> Bool {
   @start + @held <= @at <= @line.size
+    and @line.is_boundary(@start)
     and (every i in @at - @held..@at { @line[i] == '\\' })
     and match @convention {
       :posix => @held <= Int(@place is not :quoted(:single)) and @place is not :just_closed(_)
@@ -121,7 +125,7 @@ spec fn Reader.is_sound(self) -> Bool {
       :quoted(mark) | :just_closed(mark) => {
         @start <= @opened_at < @at
           and @line[@opened_at] == mark.byte
-          and (@convention is not :windows or mark is :double)
+          and conventions.has_mark(@convention, mark)
       }
     }
     and are_copies(@bytes, @sources, @line, @start, @at - @held)
@@ -197,6 +201,8 @@ fn Reader.end_word(edit self) {
 }
 
 fn Reader.incomplete(self) -> Incomplete? {
+  proved require @held <= @at
+
   if @place is :quoted(mark) { return :quote(OpenQuote { mark, at: @opened_at }) }
   if @held > 0 and @convention is :posix { :escape(@at - @held) } else { none }
 }
@@ -206,6 +212,10 @@ fn Reader.finish(take self) -> Partial {
   claim every word in result.words { is_copied_from(word, old @line) }
   claim are_apart(result.words)
   claim if result.incomplete is some(reason) { points_into(reason, old @line) }
+  claim if result.incomplete is some(:quote(open)) {
+    conventions.has_mark(old @convention, open.mark)
+  }
+
   claim is_ending(result, (old self).reading(), old @convention)
 
   incomplete = @incomplete()

@@ -4,6 +4,9 @@
 
 pub module
 
+// An editor calls this on every keystroke, with whatever has been typed.
+must not panic
+
 import ./conventions
 import ./editor
 import ./meaning

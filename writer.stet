@@ -48,7 +48,7 @@ fn is_plain_in_shell(byte: u8) -> Bool {
 
 // Writes a word between two of `mark`.
 pub fn quote_with(word: Str, convention: Convention, mark: Mark) -> Text {
-  require convention is not :windows or mark is :double
+  proved require conventions.has_mark(convention, mark)
   claim spells(result, word, convention)
 
   var out: List<u8> = [mark.byte]
