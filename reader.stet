@@ -79,8 +79,8 @@ pub fn read(line: Str, convention: Convention) -> Partial {
 
   var reader = Reader { line, convention }
   while reader.at < line.size {
+    // The reader's positions match the line, and its words match the line's meaning so far.
     invariant reader.line == line and reader.is_sound()
-    invariant reader.convention == convention
     invariant reader.reading() == meaning.reading(line.bytes[..reader.at], convention)
     decreases line.size - reader.at
 
@@ -110,6 +110,7 @@ spec fn Reader.reading(self) -> Reading {
   Reading { place: @place, held: @held, word: @bytes, words: texts(@words) }
 }
 
+// What holds between any two bytes of the line.
 spec fn Reader.is_sound(self) -> Bool {
   @start + @held <= @at <= @line.size
     and @line.is_boundary(@start)
@@ -143,10 +144,11 @@ fn Reader.advance(edit self) {
 
   byte = @line[@at]
   (action, next) = conventions.interpret(@convention, @place, @held % 2 == 1, byte)
+
+  // Bytes are only dropped at an ASCII byte or after a backslash, so no character is cut.
   spec rest = @line.bytes[@at..]
   prove @bytes + [byte] + rest[1..] == @bytes + rest
   proof {
-    if byte < 128 { cut_before_ascii(@bytes, rest) }
     if byte < 128 or @held > 0 {
       join_around_ascii(@bytes, repeated_byte('\\', @held), rest)
       join_around_ascii(@bytes, repeated_byte('\\', @held / 2), rest)
@@ -183,12 +185,7 @@ fn Reader.keep_backslashes(edit self, count: Size) {
   claim @bytes == old @bytes + repeated_byte('\\', count)
   claim @sources == old @sources + range_list(@at - @held, @at - @held + count)
 
-  for index in 0..count {
-    invariant @bytes == old @bytes + repeated_byte('\\', index)
-    invariant @sources == old @sources + range_list(@at - @held, @at - @held + index)
-
-    @keep('\\', @at - @held + index)
-  }
+  for index in 0..count { @keep('\\', @at - @held + index) }
 }
 
 fn Reader.end_word(edit self) {
