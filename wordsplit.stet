@@ -29,6 +29,7 @@ pub fn split(line: Str, convention: Convention) -> List<Text> fails Incomplete {
   spec end = meaning.reading(line, convention)
   claim never panics
   claim terminates
+  claim if fails reason { reader.points_into(reason, line) }
   claim succeeds == meaning.is_finished(end, convention)
   claim if succeeds { result.map(word => word.bytes) == meaning.words_of(end) }
 
@@ -42,6 +43,7 @@ pub fn parse(line: Str, convention: Convention) -> List<Word> fails Incomplete {
   }
 
   claim if succeeds { reader.are_apart(result) }
+  claim if fails reason { reader.points_into(reason, line) }
 
   partial = parse_partial(line, convention)
   if partial.incomplete is some(reason) { fail reason }
