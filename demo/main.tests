@@ -1,0 +1,28 @@
+import system { FakeLog, FakeStdout }
+
+test "the demo prints its words, completions and joined lines" {
+  var stdout = FakeStdout.new()
+  code = with Console = edit stdout, Log = FakeLog.new() { main() }
+  expect code == 0
+  expect stdout.out.utf8_lossy().lines() == [
+    `git commit -m "it's done" --author=A\ B ''`,
+    `  bytes 0..3: [git]`,
+    `  bytes 4..10: [commit]`,
+    `  bytes 11..13: [-m]`,
+    `  bytes 14..25: [it's done]`,
+    `  bytes 26..39: [--author=A B]`,
+    `  bytes 40..42: []`,
+    `copy "C:\my dir\\" \\host\share`,
+    `  bytes 0..4: [copy]`,
+    `  bytes 5..18: [C:\my dir\]`,
+    `  bytes 19..31: [\\host\share]`,
+    `echo 'unfinished`,
+    `  incomplete: the single quote at byte 5 isn't closed`,
+    `cp "my r<Tab> backup/`,
+    `  cp "my report.pdf" backup/`,
+    `  cp "my résumé.pdf" backup/`,
+    `posix: say '' 'it'\''s "C:\"'`,
+    `windows: say "" "it's \"C:\\\""`,
+    `doubled: say "" "it's ""C:\"""`,
+  ]
+}
