@@ -13,3 +13,14 @@
 4. Nothing is expanded or made up: each character of a word is a character of my line, and the map says which.
 5. The word and the quote that I'm told my cursor is in are the ones that splitting finds there.
 6. A completion reads back as exactly the word that I chose, and doesn't damage my other words.
+
+## Other rules
+- On Windows the first word is read like any other, though the C runtime has no escapes in a program's name. That only matters for a name that has a quote in it, or a backslash before its closing quote.
+- Of backslashes that are halved, the map points to the first half. Of a doubled quote, it points to the second mark.
+- The last word of an unfinished line is what's been typed of it, less half an escape. It runs to the end of the line, and may be empty.
+- A word is written bare if it can be, and otherwise in single quotes under `:posix` and double quotes under the others. `:posix` also quotes any ASCII that a real shell could expand or obey, including `=` unless the word begins with `-`.
+- A cursor at either edge of a word is in that word. Between words, its index is the one that a new word would get.
+- The cursor's quote and prefix depend only on the text before it.
+- A completion is written in the quote that the cursor is in, or else the one that begins the word, or else as `quote` would write it. Its quote is always closed, and the cursor goes just after it.
+- A completion is followed by a new space only where it would otherwise touch what comes next.
+- If the line has an unclosed quote, and the cursor is in a quote or in the last word, a completion keeps all that's after the cursor, apart from a closing mark that's right at it.
