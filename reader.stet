@@ -78,11 +78,10 @@ pub fn read(line: Str, convention: Convention) -> Partial {
   claim is_ending(result, meaning.reading(line, convention), convention)
 
   var reader = Reader { line, convention }
-  while reader.at < line.size {
+  for at in 0..line.size {
     // The reader's positions match the line, and its words match the line's meaning so far.
-    invariant reader.line == line and reader.is_sound()
-    invariant reader.reading() == meaning.reading(line.bytes[..reader.at], convention)
-    decreases line.size - reader.at
+    invariant reader.line == line and reader.at == at and reader.is_sound()
+    invariant reader.reading() == meaning.reading(line.bytes[..at], convention)
 
     reader.advance()
   }
