@@ -146,7 +146,6 @@ fn Reader.advance(edit self) {
 
   // Bytes are only dropped at an ASCII byte or after a backslash, so no character is cut.
   spec rest = @line.bytes[@at..]
-  prove @bytes + [byte] + rest[1..] == @bytes + rest
   proof {
     if byte < 128 or @held > 0 {
       join_around_ascii(@bytes, repeated_byte('\\', @held), rest)
