@@ -47,7 +47,7 @@ pub fn complete(line: Str, cursor: Int, word: Str, convention: Convention) -> Co
   replaced = if here.word is some(old_word) {
     Span {
       start: old_word.span.start,
-      end: replaced_end(line, cursor, old_word, here.quote, whole),
+      end: replaced_end(line, cursor, old_word, here.quote, whole, convention),
     }
   } else {
     // A word that split a backslash from its line break would be escaped by it.
@@ -73,16 +73,37 @@ pub fn complete(line: Str, cursor: Int, word: Str, convention: Convention) -> Co
 
 // A completion replaces the whole of the cursor's word. But an unclosed quote makes that word seem
 // to run on into the next ones, as in `cp "my fi| "other file"`, and those mustn't be deleted.
-fn replaced_end(line: Str, cursor: Size, word: Word, quote: OpenQuote?, whole: Partial) -> Size {
+fn replaced_end(
+  line: Str,
+  cursor: Size,
+  word: Word,
+  quote: OpenQuote?,
+  whole: Partial,
+  convention: Convention,
+) -> Size {
+  proved require cursor <= word.span.end and 0 < word.span.end <= line.size
+  proved require line.is_boundary(cursor)
+
   word_end = word.span.end
-  if whole.incomplete is not some(:quote(_)) { return word_end }
+  some(:quote(unclosed)) = whole.incomplete else return word_end
+  open = quote else return if word_end == line.size { cursor } else { word_end }
 
   // A mark that's right at the cursor was meant to close its quote, as in "C:\|" on Windows.
-  if quote is some(open) {
-    return if line.get(cursor) == open.mark.byte { cursor + 1 } else { cursor }
-  }
+  cut = if line.get(cursor) == open.mark.byte { cursor + 1 } else { cursor }
+  if word_end == line.size { return cut }
 
-  if word_end == line.size { cursor } else { word_end }
+  // A later mark closes the cursor's quote, and another is left open. Either may be the stray one,
+  // so splitting is believed if a mark is where it belongs, as both are in `cp "my f|ile" "other`.
+  if line[word_end - 1] == open.mark.byte { return word_end }
+  if whole.words.last()?.span.start == unclosed.at { return word_end }
+
+  // It's also believed unless closing the quote here would free another word and mend the line.
+  frees_a_word = line.bytes[cursor..word_end].any(byte => conventions.is_blank(convention, byte))
+  if frees_a_word and reader.read(line[cut..], convention).incomplete is not some(:quote(_)) {
+    cut
+  } else {
+    word_end
+  }
 }
 
 // The kind of quote that the user chose: the one that the cursor is in, or that begins the word.
@@ -100,7 +121,15 @@ fn read_before(line: Str, cursor: Int, convention: Convention) -> Partial fails 
 
 // `whole` is the line, and `before` is the part of it that's before the cursor.
 fn location_in(whole: Partial, before: Partial, cursor: Int) -> Location {
+  proved require are_in_order(whole.words)
+  claim if result.word is some(word) {
+    whole.words.get(result.index) == word and word.span.start <= cursor <= word.span.end
+  }
+
+  claim result.quote == if before.incomplete is some(:quote(open)) { some(open) } else { none }
+
   index = whole.words.count(word => word.span.end < cursor)
+  proof passed_words_come_first(whole.words, cursor)
   Location {
     index,
     word: if whole.words.get(index) is some(word) and word.span.start <= cursor {
@@ -111,4 +140,18 @@ fn location_in(whole: Partial, before: Partial, cursor: Int) -> Location {
     prefix: before.words.get(index)?.text else "",
     quote: if before.incomplete is some(:quote(open)) { open } else { none },
   }
+}
+
+spec fn are_in_order(words: [Word]) -> Bool {
+  reader.are_apart(words) and every word in words { word.span.start < word.span.end }
+}
+
+proof fn passed_words_come_first(words: [Word], cursor: Int) {
+  spec passed = words.count(word => word.span.end < cursor)
+
+  require are_in_order(words)
+
+  claim every i, word in words { (i < passed) == (word.span.end < cursor) }
+
+  if words.size > 0 { passed_words_come_first(words[..words.size - 1], cursor) }
 }

@@ -39,6 +39,24 @@ test "an unclosed quote doesn't cost the user the rest of the line" {
   expect completed(`cd "C:\|" /q`, `C:\my dir`, :windows) == `cd "C:\my dir"| /q`
 }
 
+test "a quote that's left open in a later word doesn't disturb the ones before it" {
+  convention = each(Convention.all)
+  later = each(`a b "other`, `a --to="other`, `a "`, `"a b" c" d`)
+  first = each(`"my f|ile"`, `"my| old file"`, `"my d|ir"/file`, `"my f|"ile`)
+  expect completed("cp {first} {later}", "my file", convention) == `cp "my file"| ` + later
+}
+
+test "a quote that a later mark seems to close is only taken as unclosed on good evidence" {
+  expect completed(`cp "a| --to="b c"`, "x", :posix) == `cp "x"| --to="b c"`
+  expect completed(`cp "a| "b c"/d "e f"`, "x", :posix) == `cp "x"| "b c"/d "e f"`
+  expect completed(`cp "a| 'b"c d' e`, "x", :posix) == `cp "x"| 'b"c d' e`
+  expect completed(`cd "C:\|" "a b"`, "x", :windows) == `cd "x"| "a b"`
+
+  // In the first, the open quote begins its word. In the second, closing at the cursor won't help.
+  expect completed(`cp "a| b"/c d "e`, "x", :posix) == `cp "x"| d "e`
+  expect completed(`cp "a| b"/c d it's`, "x", :posix) == `cp "x"| d it's`
+}
+
 test "a cursor outside the line or inside a character is refused" {
   expect complete("é", each(-1, 1, 3), "a", :posix) fails BadCursor { .. }
 }
@@ -55,17 +73,21 @@ fn expect_completes(line: Str, word: Str, convention: Convention) {
     expect now.words[here.index].text == word and now.words[here.index].span.end == done.cursor
     expect parse_partial(done.line[..done.cursor], convention).incomplete is none
 
-    if was.incomplete is some(:quote(_)) {
-      // Which words come later is a guess. So after the cursor, only a closing mark may be removed,
-      // or the rest of a word that plainly ends.
+    now_later = now.words[here.index + 1..].map(each => each.text)
+    later = was.words[here.index + Int(here.word is not none)..].map(each => each.text)
+    expect done.replaced.end <= (here.word?.span.end else cursor)
+    if done.replaced.end < (here.word?.span.end else 0) {
+      // The rest of the word is taken for other words, so only a closing mark may be removed.
       is_mark = done.replaced.end == cursor + 1 and line[cursor] == here.quote?.mark.byte
-      ends_plainly = here.quote is none and done.replaced.end < line.size
-      expect done.replaced.end <= cursor or is_mark or ends_plainly
-      expect done.replaced.end <= (here.word?.span.end else cursor)
+      expect was.incomplete is some(:quote(_)) and (done.replaced.end == cursor or is_mark)
+      expect later.is_empty() or (here.quote is not none and now.incomplete is not some(:quote(_)))
     } else {
-      later = was.words[here.index + Int(here.word is not none)..]
-      expect now.words[here.index + 1..].map(each => each.text) == later.map(each => each.text)
+      expect now_later == later
       expect now.incomplete is none or was.incomplete is not none
+    }
+
+    if was.incomplete is some(:quote(_)) and here.word?.span.end == line.size {
+      expect done.replaced.end <= cursor + Int(here.quote is not none)
     }
   }
 }
@@ -88,4 +110,16 @@ test "the same holds for generated ones" (
   word: List<Key>,
 ) {
   expect_completes(typed(line), typed(word), convention)
+}
+
+test "beginning a quoted word at the end of a line doesn't change how the others complete" (
+  convention: Convention,
+  keys: List<Key>,
+) {
+  line = typed(keys)
+  if parse_partial(line, convention).incomplete is not none { return }
+  for cursor in cursors(line) {
+    expect complete(line + ` "z`, cursor, "b", convention).line
+      == complete(line, cursor, "b", convention).line + ` "z`
+  }
 }
