@@ -8,6 +8,13 @@ pub spec data Reading { place: Place, held: Int, word: List<u8>, words: List<Lis
 
 pub spec fn reading(line: [u8], convention: Convention) -> Reading {
   claim result.held >= 0
+  claim result.held == 0 or match convention {
+    :posix => result.held == 1 and result.place is not :quoted(:single)
+    :windows => result.place is :bare | :quoted(_)
+    :doubled => false
+  }
+
+  claim if result.place is :between_words { result.word.is_empty() }
 
   last = line.last() else return Reading { place: :between_words, held: 0, word: [], words: [] }
   step(reading(line[..line.size - 1], convention), last, convention)
@@ -34,10 +41,13 @@ pub spec fn is_finished(end: Reading, convention: Convention) -> Bool {
   end.place is not :quoted(_) and (end.held == 0 or convention is not :posix)
 }
 
-// The words of a finished line.
-pub spec fn words_of(end: Reading) -> List<List<u8>> {
-  if end.place is :between_words { return end.words }
-  end.words + [end.word + repeated_byte('\\', end.held)]
+// Whether a word has begun, if only with half an escape, and no blank has ended it.
+pub spec fn is_in_word(end: Reading) -> Bool { end.place is not :between_words or end.held > 0 }
+
+// The words of a line that ends here. If it's unfinished, the last is what's been typed of it.
+pub spec fn words_of(end: Reading, convention: Convention) -> List<List<u8>> {
+  if not is_in_word(end) { return end.words }
+  end.words + [end.word + repeated_byte('\\', if convention is :windows { end.held } else { 0 })]
 }
 
 // Between words, what came before doesn't change how the rest is read.

@@ -102,7 +102,7 @@ pub spec fn texts(words: [Word]) -> List<List<u8>> { words.map(word => word.text
 // Whether this is what a line comes to, when its reading ends at `end`.
 pub spec fn is_ending(partial: Partial, end: Reading, convention: Convention) -> Bool {
   (partial.incomplete is none) == meaning.is_finished(end, convention)
-    and if partial.incomplete is none { texts(partial.words) == meaning.words_of(end) }
+    and texts(partial.words) == meaning.words_of(end, convention)
 }
 
 spec fn Reader.reading(self) -> Reading {

@@ -31,7 +31,9 @@ pub fn split(line: Str, convention: Convention) -> List<Text> fails Incomplete {
   claim terminates
   claim if fails reason { reader.points_into(reason, line) }
   claim succeeds == meaning.is_finished(end, convention)
-  claim if succeeds { result.map(word => word.bytes) == meaning.words_of(end) }
+  claim if succeeds {
+    result.map(word => word.bytes) == meaning.words_of(end, convention)
+  }
 
   parse(line, convention).map(word => word.text)
 }
@@ -52,6 +54,7 @@ pub fn parse(line: Str, convention: Convention) -> List<Word> fails Incomplete {
 
 // Like `parse`, but also returns the words of an unfinished line, as a highlighter needs.
 pub fn parse_partial(line: Str, convention: Convention) -> Partial {
+  claim reader.is_ending(result, meaning.reading(line, convention), convention)
   claim every word in result.words { reader.is_copied_from(word, line) }
   claim reader.are_apart(result.words)
   claim if result.incomplete is some(reason) { reader.points_into(reason, line) }
@@ -67,7 +70,8 @@ pub fn join(words: [Str], convention: Convention) -> Text {
   claim never panics
   claim terminates
   claim meaning.is_finished(meaning.reading(result, convention), convention)
-  claim meaning.words_of(meaning.reading(result, convention)) == words.map(word => word.bytes)
+  claim meaning.words_of(meaning.reading(result, convention), convention)
+    == words.map(word => word.bytes)
 
   var line = ""
   for index, word in words {
@@ -75,7 +79,7 @@ pub fn join(words: [Str], convention: Convention) -> Text {
 
     invariant meaning.is_finished(end, convention)
     invariant if index == 0 { line.is_empty() } else { end.place is not :between_words }
-    invariant meaning.words_of(end) == words[..index].map(each => each.bytes)
+    invariant meaning.words_of(end, convention) == words[..index].map(each => each.bytes)
 
     if index > 0 { line.push(' ') }
     quoted = quote(word, convention)
