@@ -15,6 +15,11 @@ pub spec fn reading(line: [u8], convention: Convention) -> Reading {
   }
 
   claim if result.place is :between_words { result.word.is_empty() }
+  claim match result.place {
+    :quoted(mark) => conventions.has_mark(convention, mark)
+    :just_closed(mark) => conventions.has_mark(convention, mark) and convention is not :posix
+    else => true
+  }
 
   last = line.last() else return Reading { place: :between_words, held: 0, word: [], words: [] }
   step(reading(line[..line.size - 1], convention), last, convention)

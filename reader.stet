@@ -2,6 +2,7 @@
 
 import ./conventions { Convention, Mark, Place }
 import ./meaning { Reading }
+import ./positions { Layout }
 import ./utf8_lemmas { cut_before_ascii, join_around_ascii }
 
 // The bytes from `start` up to, but not including, `end`.
@@ -76,12 +77,17 @@ pub fn read(line: Str, convention: Convention) -> Partial {
   claim if result.incomplete is some(reason) { points_into(reason, line) }
   claim if result.incomplete is some(:quote(open)) { conventions.has_mark(convention, open.mark) }
   claim is_ending(result, meaning.reading(line, convention), convention)
+  claim spans(result.words) == positions.spans_of(line, convention)
+  claim if result.incomplete is some(:quote(open)) {
+    open.at == positions.layout(line, convention).opened_at
+  }
 
   var reader = Reader { line, convention }
   for at in 0..line.size {
     // The reader's positions match the line, and its words match the line's meaning so far.
     invariant reader.line == line and reader.at == at and reader.is_sound()
     invariant reader.reading() == meaning.reading(line.bytes[..at], convention)
+    invariant reader.layout() == positions.layout(line.bytes[..at], convention)
 
     reader.advance()
   }
@@ -99,14 +105,26 @@ pub spec fn points_into(reason: Incomplete, line: [u8]) -> Bool {
 
 pub spec fn texts(words: [Word]) -> List<List<u8>> { words.map(word => word.text.bytes) }
 
+pub spec fn spans(words: [Word]) -> List<(Int, Int)> {
+  words.map(word => (Int(word.span.start), Int(word.span.end)))
+}
+
 // Whether this is what a line comes to, when its reading ends at `end`.
 pub spec fn is_ending(partial: Partial, end: Reading, convention: Convention) -> Bool {
   (partial.incomplete is none) == meaning.is_finished(end, convention)
+    and match partial.incomplete {
+      some(:quote(open)) => end.place == :quoted(open.mark)
+      else => end.place is not :quoted(_)
+    }
     and texts(partial.words) == meaning.words_of(end, convention)
 }
 
 spec fn Reader.reading(self) -> Reading {
   Reading { place: @place, held: @held, word: @bytes, words: texts(@words) }
+}
+
+spec fn Reader.layout(self) -> Layout {
+  Layout { spans: spans(@words), start: @start, opened_at: @opened_at }
 }
 
 // What holds between any two bytes of the line.
@@ -140,6 +158,13 @@ fn Reader.advance(edit self) {
   claim @is_sound() and @at == old @at + 1
   claim @line == old @line and @convention == old @convention
   claim @reading() == meaning.step((old self).reading(), @line[old @at], @convention)
+  claim @layout() == positions.step(
+    (old self).layout(),
+    (old self).reading(),
+    old @at,
+    @line[old @at],
+    @convention,
+  )
 
   byte = @line[@at]
   (action, next) = conventions.interpret(@convention, @place, @held % 2 == 1, byte)
@@ -212,6 +237,13 @@ fn Reader.finish(take self) -> Partial {
   }
 
   claim is_ending(result, (old self).reading(), old @convention)
+  claim if result.incomplete is some(:quote(open)) { open.at == old @opened_at }
+  claim spans(result.words)
+    == if meaning.is_in_word((old self).reading()) {
+      spans(old @words) + [(Int(old @start), Int(old @at))]
+    } else {
+      spans(old @words)
+    }
 
   incomplete = @incomplete()
 

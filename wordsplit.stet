@@ -10,6 +10,7 @@ must not panic
 import ./conventions
 import ./editor
 import ./meaning
+import ./positions
 import ./reader
 import ./writer
 
@@ -30,6 +31,10 @@ pub fn split(line: Str, convention: Convention) -> List<Text> fails Incomplete {
   claim never panics
   claim terminates
   claim if fails reason { reader.points_into(reason, line) }
+  claim if fails :quote(open) {
+    positions.stays_open_from(line, open.at, open.mark, convention)
+  }
+
   claim succeeds == meaning.is_finished(end, convention)
   claim if succeeds {
     result.map(word => word.bytes) == meaning.words_of(end, convention)
@@ -46,6 +51,9 @@ pub fn parse(line: Str, convention: Convention) -> List<Word> fails Incomplete {
 
   claim if succeeds { reader.are_apart(result) }
   claim if fails reason { reader.points_into(reason, line) }
+  claim if fails :quote(open) {
+    positions.stays_open_from(line, open.at, open.mark, convention)
+  }
 
   partial = parse_partial(line, convention)
   if partial.incomplete is some(reason) { fail reason }
@@ -58,6 +66,13 @@ pub fn parse_partial(line: Str, convention: Convention) -> Partial {
   claim every word in result.words { reader.is_copied_from(word, line) }
   claim reader.are_apart(result.words)
   claim if result.incomplete is some(reason) { reader.points_into(reason, line) }
+  claim if result.incomplete is some(:quote(open)) {
+    positions.stays_open_from(line, open.at, open.mark, convention)
+  }
+
+  proof if meaning.reading(line, convention).place is :quoted(mark) {
+    positions.quote_stays_open(line, mark, convention)
+  }
 
   reader.read(line, convention)
 }
