@@ -67,3 +67,15 @@ pub proof fn quote_stays_open(line: [u8], mark: Mark, convention: Convention) {
   prove every size in 0..line.size { shorter[..size] == line[..size] }
   if is_inside(reading(shorter, convention), mark) { quote_stays_open(shorter, mark, convention) }
 }
+
+pub proof fn one_more_byte(line: [u8], at: Int, convention: Convention) {
+  require 0 <= at < line.size
+
+  spec before = reading(line[..at], convention)
+
+  claim reading(line[..at + 1], convention) == meaning.step(before, line[at], convention)
+  claim layout(line[..at + 1], convention)
+    == step(layout(line[..at], convention), before, at, line[at], convention)
+
+  prove line[..at + 1][..at] == line[..at]
+}

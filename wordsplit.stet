@@ -9,6 +9,7 @@ must not panic
 
 import ./conventions
 import ./editor
+import ./grammar
 import ./meaning
 import ./positions
 import ./reader
@@ -30,6 +31,7 @@ pub fn split(line: Str, convention: Convention) -> List<Text> fails Incomplete {
   spec end = meaning.reading(line, convention)
   claim never panics
   claim terminates
+  claim if fails reason { parse_partial(line, convention).incomplete == reason }
   claim if fails reason { reader.points_into(reason, line) }
   claim if fails :quote(open) {
     positions.stays_open_from(line, open.at, open.mark, convention)
@@ -40,11 +42,18 @@ pub fn split(line: Str, convention: Convention) -> List<Text> fails Incomplete {
     result.map(word => word.bytes) == meaning.words_of(end, convention)
   }
 
+  spec scanned = grammar.scan(line, convention)
+  claim succeeds == (scanned.open is none and not scanned.ends_in_escape)
+  claim if succeeds { result.map(word => word.bytes) == scanned.words }
+
+  proof grammar.tables_agree(line, convention)
   parse(line, convention).map(word => word.text)
 }
 
 // Returns the same words as `split`, each with a map back to the line.
 pub fn parse(line: Str, convention: Convention) -> List<Word> fails Incomplete {
+  claim succeeds == (parse_partial(line, convention).incomplete is none)
+  claim if succeeds { result == parse_partial(line, convention).words }
   claim if succeeds {
     every word in result { reader.is_copied_from(word, line) }
   }
