@@ -1,6 +1,10 @@
 // What a line editor asks about its cursor.
 
+part proofs/editor
+
 import ./conventions { Convention, Mark }
+import ./meaning
+import ./positions
 import ./reader { OpenQuote, Partial, Span, Word }
 import ./writer
 
@@ -34,9 +38,48 @@ pub data Completion {
   inserted: Text,
 }
 
+pub spec fn is_cursor(line: Str, cursor: Int) -> Bool {
+  0 <= cursor <= line.size and line.is_boundary(cursor)
+}
+
+// `words` are the whole line's. The index counts those that end before the cursor, and the word is
+// the one that touches it.
+pub spec fn finds_word(here: Location, words: [Word], cursor: Int) -> Bool {
+  here.index <= words.size
+    and (every i, word in words { (i < here.index) == (word.span.end < cursor) })
+    and match here.word {
+      some(word) => {
+        here.index < words.size and words[here.index] == word and word.span.start <= cursor
+      }
+      none => every word in words { word.span.end < cursor or cursor < word.span.start }
+    }
+}
+
+// The index, the prefix and the quote are those at the end of the text before the cursor.
+pub spec fn finds_typed(here: Location, typed: [u8], convention: Convention) -> Bool {
+  end = meaning.reading(typed, convention)
+  here.index == end.words.size
+    and here.prefix.bytes == (meaning.words_of(end, convention).get(here.index) else [])
+    and match here.quote {
+      some(open) => {
+        end.place == :quoted(open.mark) and open.at == positions.layout(typed, convention).opened_at
+      }
+      none => end.place is not :quoted(_)
+    }
+}
+
 pub fn locate(line: Str, cursor: Int, convention: Convention) -> Location fails BadCursor {
+  claim succeeds == is_cursor(line, cursor)
+  claim if succeeds {
+    finds_word(result, reader.read(line, convention).words, cursor)
+  }
+
+  claim if succeeds { finds_typed(result, line.bytes[..cursor], convention) }
+
   before = read_before(line, cursor, convention)
-  location_in(reader.read(line, convention), before, cursor)
+  whole = reader.read(line, convention)
+  proof index_is_typed(whole.words, line, cursor, convention)
+  location_in(whole, before, cursor)
 }
 
 pub fn complete(line: Str, cursor: Int, word: Str, convention: Convention) -> Completion
@@ -122,14 +165,14 @@ fn read_before(line: Str, cursor: Int, convention: Convention) -> Partial fails 
 // `whole` is the line, and `before` is the part of it that's before the cursor.
 fn location_in(whole: Partial, before: Partial, cursor: Int) -> Location {
   proved require are_in_order(whole.words)
-  claim if result.word is some(word) {
-    whole.words.get(result.index) == word and word.span.start <= cursor <= word.span.end
-  }
-
+  claim finds_word(result, whole.words, cursor)
+  claim result.index == whole.words.count(word => word.span.end < cursor)
+  claim result.prefix == (before.words.get(result.index)?.text else "")
   claim result.quote == if before.incomplete is some(:quote(open)) { some(open) } else { none }
 
   index = whole.words.count(word => word.span.end < cursor)
   proof passed_words_come_first(whole.words, cursor)
+  proof if index < whole.words.size { later_words_start_later(whole.words, index) }
   Location {
     index,
     word: if whole.words.get(index) is some(word) and word.span.start <= cursor {
@@ -140,18 +183,4 @@ fn location_in(whole: Partial, before: Partial, cursor: Int) -> Location {
     prefix: before.words.get(index)?.text else "",
     quote: if before.incomplete is some(:quote(open)) { open } else { none },
   }
-}
-
-spec fn are_in_order(words: [Word]) -> Bool {
-  reader.are_apart(words) and every word in words { word.span.start < word.span.end }
-}
-
-proof fn passed_words_come_first(words: [Word], cursor: Int) {
-  spec passed = words.count(word => word.span.end < cursor)
-
-  require are_in_order(words)
-
-  claim every i, word in words { (i < passed) == (word.span.end < cursor) }
-
-  if words.size > 0 { passed_words_come_first(words[..words.size - 1], cursor) }
 }

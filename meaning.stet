@@ -55,6 +55,10 @@ pub spec fn words_of(end: Reading, convention: Convention) -> List<List<u8>> {
   end.words + [end.word + repeated_byte('\\', if convention is :windows { end.held } else { 0 })]
 }
 
+pub spec fn words(line: [u8], convention: Convention) -> List<List<u8>> {
+  words_of(reading(line, convention), convention)
+}
+
 // Between words, what came before doesn't change how the rest is read.
 pub proof fn starts_afresh(first: [u8], rest: [u8], convention: Convention) {
   spec before = reading(first, convention)

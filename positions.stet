@@ -15,6 +15,18 @@ pub spec data Layout {
 }
 
 pub spec fn layout(line: [u8], convention: Convention) -> Layout {
+  spec read = reading(line, convention)
+  claim result.spans.size == read.words.size
+  claim every span in result.spans { span.1 < result.start }
+  claim 0 <= result.start <= line.size
+  claim if read.place is :between_words {
+    result.start == line.size - read.held
+  } else {
+    result.start < line.size
+  }
+
+  claim if is_in_any_quote(read) { result.start <= result.opened_at < line.size }
+
   last = line.last() else return Layout { spans: [], start: 0, opened_at: 0 }
   at = line.size - 1
   step(layout(line[..at], convention), reading(line[..at], convention), at, last, convention)
@@ -59,6 +71,8 @@ pub spec fn is_inside(read: Reading, mark: Mark) -> Bool {
   read.place == :quoted(mark) or read.place == :just_closed(mark)
 }
 
+spec fn is_in_any_quote(read: Reading) -> Bool { read.place is :quoted(_) | :just_closed(_) }
+
 pub proof fn quote_stays_open(line: [u8], mark: Mark, convention: Convention) {
   require is_inside(reading(line, convention), mark)
   claim stays_open_from(line, layout(line, convention).opened_at, mark, convention)
@@ -78,4 +92,38 @@ pub proof fn one_more_byte(line: [u8], at: Int, convention: Convention) {
     == step(layout(line[..at], convention), before, at, line[at], convention)
 
   prove line[..at + 1][..at] == line[..at]
+}
+
+// What comes after a cursor can't change the words that have ended before it, or move the start of
+// the word that it's in. It can only add to that word.
+pub proof fn later_text_only_adds(line: [u8], cursor: Int, convention: Convention) {
+  require 0 <= cursor <= line.size
+  decreases line.size
+
+  spec typed = reading(line[..cursor], convention)
+  spec laid = layout(line[..cursor], convention)
+  spec whole = reading(line, convention)
+  spec end = layout(line, convention)
+  spec index = typed.words.size
+
+  claim index <= whole.words.size
+  claim whole.words[..index] == typed.words and end.spans[..index] == laid.spans
+  claim if index < whole.words.size { cursor <= end.spans[index].1 }
+  claim if typed.place is not :between_words {
+    if index < whole.words.size {
+      end.spans[index].0 == laid.start and typed.word.is_prefix_of(whole.words[index])
+    } else {
+      whole.place is not :between_words
+        and end.start == laid.start
+        and typed.word.is_prefix_of(whole.word)
+    }
+  }
+
+  if cursor < line.size {
+    shorter = line[..line.size - 1]
+    prove shorter[..cursor] == line[..cursor]
+    later_text_only_adds(shorter, cursor, convention)
+  } else {
+    prove line[..cursor] == line
+  }
 }

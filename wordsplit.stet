@@ -117,6 +117,13 @@ pub fn join(words: [Str], convention: Convention) -> Text {
 // Says which word and which open quote a cursor is in. The line needn't be finished. A cursor at 0
 // is before the first character, and one at `line.size` is after the last.
 pub fn locate(line: Str, cursor: Int, convention: Convention) -> Location fails BadCursor {
+  claim succeeds == editor.is_cursor(line, cursor)
+  claim if succeeds {
+    editor.finds_word(result, parse_partial(line, convention).words, cursor)
+  }
+
+  claim if succeeds { editor.finds_typed(result, line.bytes[..cursor], convention) }
+
   editor.locate(line, cursor, convention)
 }
 

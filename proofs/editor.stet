@@ -1,0 +1,46 @@
+// The lemmas behind the claims about cursors and completions.
+
+part of editor
+
+spec fn are_in_order(words: [Word]) -> Bool {
+  reader.are_apart(words) and every word in words { word.span.start < word.span.end }
+}
+
+proof fn passed_words_come_first(words: [Word], cursor: Int) {
+  spec passed = words.count(word => word.span.end < cursor)
+
+  require are_in_order(words)
+
+  claim every i, word in words { (i < passed) == (word.span.end < cursor) }
+
+  if words.size > 0 { passed_words_come_first(words[..words.size - 1], cursor) }
+}
+
+// The words that end before the cursor are the ones that a blank has ended in the text before it.
+proof fn index_is_typed(words: [Word], line: [u8], cursor: Int, convention: Convention) {
+  spec index = meaning.reading(line[..cursor], convention).words.size
+
+  require 0 <= cursor <= line.size, are_in_order(words)
+  require reader.spans(words) == positions.spans_of(line, convention)
+
+  claim words.count(word => word.span.end < cursor) == index
+
+  positions.later_text_only_adds(line, cursor, convention)
+  passed_words_come_first(words, cursor)
+  prove index <= words.size
+  prove if index > 0 { words[index - 1].span.end < cursor } by {
+    prove reader.spans(words)[index - 1]
+      == positions.layout(line[..cursor], convention).spans[index - 1]
+  }
+
+  prove if index < words.size { cursor <= words[index].span.end } by {
+    prove cursor <= reader.spans(words)[index].1
+  }
+}
+
+proof fn later_words_start_later(words: [Word], index: Int) {
+  require are_in_order(words), 0 <= index < words.size
+  claim every i in index + 1..words.size { words[index].span.end < words[i].span.start }
+
+  if index + 1 < words.size { later_words_start_later(words[..words.size - 1], index) }
+}
