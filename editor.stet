@@ -82,17 +82,56 @@ pub fn locate(line: Str, cursor: Int, convention: Convention) -> Location fails 
   location_in(whole, before, cursor)
 }
 
+// The new line is the old one with that edit, and the cursor is in what was inserted.
+pub spec fn is_edit_of(done: Completion, line: [u8]) -> Bool {
+  done.replaced.start <= done.replaced.end <= line.size
+    and done.line.bytes
+      == line[..done.replaced.start] + done.inserted.bytes + line[done.replaced.end..]
+    and done.replaced.start <= done.cursor <= done.replaced.start + done.inserted.size
+}
+
+// The new line has the words `first`, and the cursor is at the end of the last of them, with no
+// quote open. What was kept after that is read as it would be on its own.
+pub spec fn reads_back(
+  done: Completion,
+  first: [List<u8>],
+  line: [u8],
+  convention: Convention,
+) -> Bool {
+  if not is_edit_of(done, line) { return false }
+
+  typed = meaning.reading(done.line.bytes[..done.cursor], convention)
+  meaning.is_finished(typed, convention)
+    and typed.place is not :between_words
+    and meaning.words_of(typed, convention) == first
+    and meaning.continues_with(done.line, first, line[done.replaced.end..], convention)
+}
+
 pub fn complete(line: Str, cursor: Int, word: Str, convention: Convention) -> Completion
     fails BadCursor {
+  claim succeeds == is_cursor(line, cursor)
+  claim if succeeds {
+    reads_back(
+      result,
+      meaning.reading(line.bytes[..cursor], convention).words + [word.bytes],
+      line,
+      convention,
+    )
+  }
+
   before = read_before(line, cursor, convention)
   whole = reader.read(line, convention)
+  proof index_is_typed(whole.words, line, cursor, convention)
   here = location_in(whole, before, cursor)
   replaced = if here.word is some(old_word) {
+    proof word_has_edges(line, cursor, here.index, whole.words, convention)
     Span {
       start: old_word.span.start,
       end: replaced_end(line, cursor, old_word, here.quote, whole, convention),
     }
   } else {
+    proof gap_has_edges(line, cursor, whole.words, convention)
+
     // A word that split a backslash from its line break would be escaped by it.
     at = if before.incomplete is some(:escape(backslash)) { backslash } else { cursor }
     Span { start: at, end: at }
@@ -103,9 +142,42 @@ pub fn complete(line: Str, cursor: Int, word: Str, convention: Convention) -> Co
     none => writer.quote(word, convention)
   }
 
+  prove meaning.ends_between_words(
+    line.bytes[..replaced.start],
+    meaning.reading(line.bytes[..cursor], convention).words,
+    convention,
+  )
+  splice(line, replaced, quoted, convention)
+}
+
+// Puts one written word in place of a span that begins between words.
+fn splice(line: Str, replaced: Span, quoted: Str, convention: Convention) -> Completion {
+  proved require replaced.start <= replaced.end <= line.size
+  proved require line.is_boundary(replaced.start) and line.is_boundary(replaced.end)
+
+  spec earlier = meaning.reading(line.bytes[..replaced.start], convention).words
+  spec written = meaning.reading(quoted, convention)
+
+  proved require meaning.ends_between_words(line.bytes[..replaced.start], earlier, convention)
+  proved require meaning.is_finished(written, convention) and written.place is not :between_words
+  claim result.replaced == replaced
+  claim reads_back(result, earlier + meaning.words(quoted, convention), line, convention)
+
   rest = line[replaced.end..]
   would_touch = rest.get(0) is some(byte) and not conventions.is_blank(convention, byte)
-  inserted = if would_touch { "{quoted} " } else { quoted }
+  inserted: Text = if would_touch { "{quoted} " } else { quoted }
+  spec typed = line.bytes[..replaced.start] + quoted.bytes
+  spec after = if would_touch { [' '] + rest.bytes } else { rest.bytes }
+  proof {
+    meaning.starts_afresh(line.bytes[..replaced.start], quoted, convention)
+    meaning.blank_separates(typed, after, convention)
+    meaning.starts_afresh([' '], rest, convention)
+    prove line.bytes[..replaced.start] + inserted.bytes + rest.bytes == typed + after
+    prove (typed + after)[..replaced.start + quoted.size] == typed
+    prove meaning.words(typed, convention) == earlier + meaning.words(quoted, convention)
+    prove meaning.continues_with(typed + after, meaning.words(typed, convention), rest, convention)
+  }
+
   Completion {
     line: "{line[..replaced.start]}{inserted}{rest}",
     cursor: replaced.start + quoted.size,
@@ -125,7 +197,8 @@ fn replaced_end(
   convention: Convention,
 ) -> Size {
   proved require cursor <= word.span.end and 0 < word.span.end <= line.size
-  proved require line.is_boundary(cursor)
+  proved require line.is_boundary(cursor) and line.is_boundary(word.span.end)
+  claim cursor <= result <= line.size and line.is_boundary(result)
 
   word_end = word.span.end
   some(:quote(unclosed)) = whole.incomplete else return word_end

@@ -70,3 +70,44 @@ pub proof fn starts_afresh(first: [u8], rest: [u8], convention: Convention) {
 
   if rest.size > 0 { starts_afresh(first, rest[..rest.size - 1], convention) }
 }
+
+// Whether a line has these words and nothing of another, so that a new word could begin next.
+pub spec fn ends_between_words(line: [u8], so_far: [List<u8>], convention: Convention) -> Bool {
+  reading(line, convention) == Reading { place: :between_words, held: 0, word: [], words: so_far }
+}
+
+// Whether `line` has the words `first` and then those of `rest`, and leaves open what `rest` does.
+pub spec fn continues_with(
+  line: [u8],
+  first: [List<u8>],
+  rest: [u8],
+  convention: Convention,
+) -> Bool {
+  words(line, convention) == first + words(rest, convention)
+    and is_finished(reading(line, convention), convention)
+      == is_finished(reading(rest, convention), convention)
+    and has_open_quote(line, convention) == has_open_quote(rest, convention)
+}
+
+pub spec fn has_open_quote(line: [u8], convention: Convention) -> Bool {
+  reading(line, convention).place is :quoted(_)
+}
+
+// A blank after a finished line keeps what follows it apart.
+pub proof fn blank_separates(first: [u8], rest: [u8], convention: Convention) {
+  require is_finished(reading(first, convention), convention)
+  require rest.is_empty() or conventions.is_blank(convention, rest[0])
+
+  claim continues_with(first + rest, words(first, convention), rest, convention)
+
+  if rest.size > 0 {
+    blank = [rest[0]]
+    prove ends_between_words(first + blank, words(first, convention), convention)
+    prove ends_between_words(blank, [], convention)
+    starts_afresh(first + blank, rest[1..], convention)
+    starts_afresh(blank, rest[1..], convention)
+    prove blank + rest[1..] == rest and first + blank + rest[1..] == first + rest
+  } else {
+    prove first + rest == first
+  }
+}

@@ -127,3 +127,42 @@ pub proof fn later_text_only_adds(line: [u8], cursor: Int, convention: Conventio
     prove line[..cursor] == line
   }
 }
+
+pub proof fn latest_word_starts_afresh(line: [u8], convention: Convention) {
+  spec start = layout(line, convention).start
+
+  claim meaning.ends_between_words(line[..start], reading(line, convention).words, convention)
+
+  if start < line.size {
+    shorter = line[..line.size - 1]
+    latest_word_starts_afresh(shorter, convention)
+    prove shorter[..start] == line[..start]
+  } else {
+    prove line[..start] == line
+  }
+}
+
+// A line can be cut at either edge of a word that a blank has ended.
+pub proof fn ended_word_has_edges(line: [u8], index: Int, convention: Convention) {
+  spec words = reading(line, convention).words
+
+  require 0 <= index < words.size
+
+  spec span = layout(line, convention).spans[index]
+
+  claim 0 <= span.0 <= span.1 < line.size and conventions.is_blank(convention, line[span.1])
+  claim meaning.ends_between_words(line[..span.0], words[..index], convention)
+  claim meaning.is_finished(reading(line[..span.1], convention), convention)
+  claim meaning.words(line[..span.1], convention) == words[..index + 1]
+
+  shorter = line[..line.size - 1]
+  if index < reading(shorter, convention).words.size {
+    ended_word_has_edges(shorter, index, convention)
+    prove span == layout(shorter, convention).spans[index]
+    prove shorter[..span.0] == line[..span.0] and shorter[..span.1] == line[..span.1]
+  } else {
+    latest_word_starts_afresh(shorter, convention)
+    prove span == (layout(shorter, convention).start, shorter.size)
+    prove shorter[..span.0] == line[..span.0]
+  }
+}

@@ -132,5 +132,15 @@ pub fn locate(line: Str, cursor: Int, convention: Convention) -> Location fails 
 // closed.
 pub fn complete(line: Str, cursor: Int, word: Str, convention: Convention) -> Completion
     fails BadCursor {
+  claim succeeds == editor.is_cursor(line, cursor)
+  claim if succeeds {
+    editor.reads_back(
+      result,
+      meaning.reading(line.bytes[..cursor], convention).words + [word.bytes],
+      line,
+      convention,
+    )
+  }
+
   editor.complete(line, cursor, word, convention)
 }

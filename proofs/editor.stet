@@ -44,3 +44,52 @@ proof fn later_words_start_later(words: [Word], index: Int) {
 
   if index + 1 < words.size { later_words_start_later(words[..words.size - 1], index) }
 }
+
+// The text before the cursor's word has just the earlier words.
+proof fn word_has_edges(
+  line: [u8],
+  cursor: Int,
+  index: Int,
+  words: [Word],
+  convention: Convention,
+) {
+  require 0 <= cursor <= line.size, 0 <= index < words.size
+
+  spec earlier = meaning.reading(line[..cursor], convention).words
+  spec span = words[index].span
+
+  require index == earlier.size, reader.spans(words) == positions.spans_of(line, convention)
+
+  claim span.start <= line.size
+    and meaning.ends_between_words(line[..span.start], earlier, convention)
+
+  positions.later_text_only_adds(line, cursor, convention)
+  prove positions.spans_of(line, convention)[index] == (Int(span.start), Int(span.end))
+  if index < meaning.reading(line, convention).words.size {
+    positions.ended_word_has_edges(line, index, convention)
+  } else {
+    positions.latest_word_starts_afresh(line, convention)
+  }
+}
+
+// A cursor that touches no word is between two, unless it's just after a held backslash.
+proof fn gap_has_edges(line: [u8], cursor: Int, words: [Word], convention: Convention) {
+  require 0 <= cursor <= line.size, reader.spans(words) == positions.spans_of(line, convention)
+  require every word in words { word.span.end < cursor or cursor < word.span.start }
+
+  spec typed = meaning.reading(line[..cursor], convention)
+
+  claim typed.place is :between_words and typed.held <= cursor
+  claim meaning.ends_between_words(line[..cursor - typed.held], typed.words, convention)
+
+  positions.later_text_only_adds(line, cursor, convention)
+  index = typed.words.size
+  if index < words.size {
+    prove positions.spans_of(line, convention)[index]
+      == (Int(words[index].span.start), Int(words[index].span.end))
+  }
+
+  prove typed.place is :between_words
+  positions.latest_word_starts_afresh(line[..cursor], convention)
+  prove line[..cursor][..cursor - typed.held] == line[..cursor - typed.held]
+}
