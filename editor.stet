@@ -107,6 +107,57 @@ pub spec fn reads_back(
     and meaning.continues_with(done.line, first, line[done.replaced.end..], convention)
 }
 
+// Whether a completion keeps the rest of the cursor's word, by the last two rules in NOTES.md.
+pub spec fn keeps_rest(
+  line: [u8],
+  cursor: Int,
+  word: Word,
+  quote: OpenQuote?,
+  whole: Partial,
+  convention: Convention,
+) -> Bool {
+  some(:quote(unclosed)) = whole.incomplete else return false
+  if word.span.end == line.size { return true }
+  open = quote else return false
+  0 <= cursor < word.span.end < line.size
+    and line[cursor..word.span.end].any(byte => conventions.is_blank(convention, byte))
+    and line[word.span.end - 1] != open.mark.byte
+    and whole.words.last()?.span.start != unclosed.at
+    and not meaning.has_open_quote(line[past_mark(line, cursor, quote)..], convention)
+}
+
+// The cursor, or the far side of a closing mark that's right at it.
+pub spec fn past_mark(line: [u8], cursor: Int, quote: OpenQuote?) -> Int {
+  if quote is some(open) and line.get(cursor) == open.mark.byte { cursor + 1 } else { cursor }
+}
+
+// Whether the line's first `count` words are all that it has before `at`, and what's after that has
+// the others, and whatever is unfinished.
+pub spec fn splits_at(line: [u8], at: Int, count: Int, convention: Convention) -> Bool {
+  words = meaning.words(line, convention)
+  if at == line.size { return count == words.size }
+  0 <= at < line.size
+    and 0 <= count <= words.size
+    and meaning.continues_with(line, words[..count], line[at..], convention)
+}
+
+// What's kept after `end` has exactly the words after the cursor's, unless that word is cut short.
+pub spec fn spares_later_words(
+  end: Int,
+  line: [u8],
+  cursor: Int,
+  here: Location,
+  whole: Partial,
+  convention: Convention,
+) -> Bool {
+  word = here.word else return splits_at(line, end, here.index, convention)
+  if keeps_rest(line, cursor, word, here.quote, whole, convention) {
+    end == past_mark(line, cursor, here.quote)
+  } else {
+    end == word.span.end and splits_at(line, end, here.index + 1, convention)
+  }
+}
+
 pub fn complete(line: Str, cursor: Int, word: Str, convention: Convention) -> Completion
     fails BadCursor {
   claim succeeds == is_cursor(line, cursor)
@@ -115,6 +166,17 @@ pub fn complete(line: Str, cursor: Int, word: Str, convention: Convention) -> Co
       result,
       meaning.reading(line.bytes[..cursor], convention).words + [word.bytes],
       line,
+      convention,
+    )
+  }
+
+  claim if succeeds {
+    spares_later_words(
+      result.replaced.end,
+      line,
+      cursor,
+      locate(line, cursor, convention),
+      reader.read(line, convention),
       convention,
     )
   }
@@ -199,6 +261,12 @@ fn replaced_end(
   proved require cursor <= word.span.end and 0 < word.span.end <= line.size
   proved require line.is_boundary(cursor) and line.is_boundary(word.span.end)
   claim cursor <= result <= line.size and line.is_boundary(result)
+  claim result
+    == if keeps_rest(line, cursor, word, quote, whole, convention) {
+      past_mark(line, cursor, quote)
+    } else {
+      word.span.end
+    }
 
   word_end = word.span.end
   some(:quote(unclosed)) = whole.incomplete else return word_end

@@ -2,9 +2,12 @@
 
 import ./editor
 import ./grammar { Scan }
+import ./meaning
 import ./positions
 import ./reader
-import ./wordsplit { Convention, Incomplete, join, locate, parse_partial, split }
+import ./wordsplit {
+  Convention, Incomplete, Location, Partial, complete, join, locate, parse_partial, split,
+}
 
 pub proof fn joined_words_split_back(words: [Str], convention: Convention) {
   // A call in a claim has to succeed, so this also says that a joined line is never incomplete.
@@ -57,4 +60,64 @@ pub proof fn the_prefix_begins_the_word(line: Str, cursor: Int, convention: Conv
   claim here.prefix.bytes.is_prefix_of(here.word?.text.bytes else [])
 
   positions.later_text_only_adds(line, cursor, convention)
+}
+
+spec fn has_open_quote(partial: Partial) -> Bool { partial.incomplete is some(:quote(_)) }
+
+// Whether there's no doubt about where the cursor's word ends. This leaves out `keeps_rest`, so
+// that a slip in that rule can't excuse damage to one of these lines.
+spec fn ends_plainly(here: Location, was: Partial, line: [u8]) -> Bool {
+  word = here.word else return true
+  some(:quote(unclosed)) = was.incomplete else return true
+  open = here.quote else return word.span.end < line.size
+  word.span.end < line.size
+    and (line.get(word.span.end - 1) == open.mark.byte
+      or was.words.last()?.span.start == unclosed.at)
+}
+
+pub proof fn a_completion_changes_just_one_word(
+  line: Str,
+  cursor: Int,
+  word: Str,
+  convention: Convention,
+) {
+  require editor.is_cursor(line, cursor)
+
+  spec was = parse_partial(line, convention)
+  spec here = locate(line, cursor, convention)
+  spec now = parse_partial(complete(line, cursor, word, convention).line, convention)
+  spec words = reader.texts(was.words)
+  spec next = here.index + Int(here.word is not none)
+
+  claim (words[..here.index] + [word.bytes]).is_prefix_of(reader.texts(now.words))
+  claim if ends_plainly(here, was, line) {
+    reader.texts(now.words) == words[..here.index] + [word.bytes] + words[next..]
+  }
+
+  claim if was.incomplete is none { now.incomplete is none }
+
+  positions.later_text_only_adds(line, cursor, convention)
+}
+
+// Where the later words aren't the ones that splitting found, the user has lost no text by it, and
+// has a line with no quote left open.
+pub proof fn later_words_only_change_to_mend_a_line(
+  line: Str,
+  cursor: Int,
+  word: Str,
+  convention: Convention,
+) {
+  require editor.is_cursor(line, cursor)
+
+  spec was = parse_partial(line, convention)
+  spec here = locate(line, cursor, convention)
+  spec done = complete(line, cursor, word, convention)
+  spec now = parse_partial(done.line, convention)
+  spec later = reader.texts(was.words)[here.index + Int(here.word is not none)..]
+
+  claim if reader.texts(now.words)[here.index + 1..] != later {
+    has_open_quote(was)
+      and done.replaced.end == editor.past_mark(line, cursor, here.quote)
+      and (later.is_empty() or not has_open_quote(now))
+  }
 }

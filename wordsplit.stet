@@ -142,5 +142,16 @@ pub fn complete(line: Str, cursor: Int, word: Str, convention: Convention) -> Co
     )
   }
 
+  claim if succeeds {
+    editor.spares_later_words(
+      result.replaced.end,
+      line,
+      cursor,
+      locate(line, cursor, convention),
+      parse_partial(line, convention),
+      convention,
+    )
+  }
+
   editor.complete(line, cursor, word, convention)
 }

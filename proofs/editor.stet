@@ -45,7 +45,7 @@ proof fn later_words_start_later(words: [Word], index: Int) {
   if index + 1 < words.size { later_words_start_later(words[..words.size - 1], index) }
 }
 
-// The text before the cursor's word has just the earlier words.
+// The text before the cursor's word has just the earlier words, and the text after it the later.
 proof fn word_has_edges(
   line: [u8],
   cursor: Int,
@@ -63,10 +63,16 @@ proof fn word_has_edges(
   claim span.start <= line.size
     and meaning.ends_between_words(line[..span.start], earlier, convention)
 
+  claim splits_at(line, span.end, index + 1, convention)
+
   positions.later_text_only_adds(line, cursor, convention)
   prove positions.spans_of(line, convention)[index] == (Int(span.start), Int(span.end))
   if index < meaning.reading(line, convention).words.size {
     positions.ended_word_has_edges(line, index, convention)
+    meaning.blank_separates(line[..span.end], line[span.end..], convention)
+    prove line[..span.end] + line[span.end..] == line
+    prove meaning.words(line[..span.end], convention)
+      == meaning.words(line, convention)[..index + 1]
   } else {
     positions.latest_word_starts_afresh(line, convention)
   }
@@ -81,6 +87,7 @@ proof fn gap_has_edges(line: [u8], cursor: Int, words: [Word], convention: Conve
 
   claim typed.place is :between_words and typed.held <= cursor
   claim meaning.ends_between_words(line[..cursor - typed.held], typed.words, convention)
+  claim splits_at(line, cursor - typed.held, typed.words.size, convention)
 
   positions.later_text_only_adds(line, cursor, convention)
   index = typed.words.size
@@ -92,4 +99,7 @@ proof fn gap_has_edges(line: [u8], cursor: Int, words: [Word], convention: Conve
   prove typed.place is :between_words
   positions.latest_word_starts_afresh(line[..cursor], convention)
   prove line[..cursor][..cursor - typed.held] == line[..cursor - typed.held]
+  at = cursor - typed.held
+  meaning.starts_afresh(line[..at], line[at..], convention)
+  prove line[..at] + line[at..] == line
 }
