@@ -87,7 +87,11 @@ pub fn parse_partial(line: Str, convention: Convention) -> Partial {
 }
 
 // Writes a word so that `split` reads it back as that one word. It's quoted only if it needs to be.
-pub fn quote(word: Str, convention: Convention) -> Text { writer.quote(word, convention) }
+pub fn quote(word: Str, convention: Convention) -> Text {
+  claim writer.spells(result, word, convention)
+
+  writer.quote(word, convention)
+}
 
 // Writes a line that `split` reads back as these words.
 pub fn join(words: [Str], convention: Convention) -> Text {

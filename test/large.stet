@@ -14,6 +14,12 @@ fn survives(words: [Str], convention: Convention) -> Bool {
     and wordsplit.split(completed, convention)[last] == "the end"
 }
 
+// To find the stray quote, a completion reads the rest of the line a second time.
+fn keeps_a_long_rest(convention: Convention) -> Bool {
+  rest = ` "a b"`.repeat(count)
+  wordsplit.complete(`"f` + rest, 2, "file", convention).line == `"file"` + rest
+}
+
 fn main() -> u8 {
   backslashes = `\`.repeat(count) + `"` + `\`.repeat(count)
   quotes = `'"`.repeat(count)
@@ -21,6 +27,11 @@ fn main() -> u8 {
     many = List.filled(count, "é 'b")
     if not (survives(many, convention) and survives([backslashes, quotes], convention)) {
       Log.line("a large line didn't read back under {convention.name}")
+      return 1
+    }
+
+    if not keeps_a_long_rest(convention) {
+      Log.line("a completion lost the rest of a large line under {convention.name}")
       return 1
     }
   }
