@@ -235,7 +235,6 @@ fn splice(line: Str, replaced: Span, quoted: Str, convention: Convention) -> Com
     meaning.blank_separates(typed, after, convention)
     meaning.starts_afresh([' '], rest, convention)
     prove line.bytes[..replaced.start] + inserted.bytes + rest.bytes == typed + after
-    prove (typed + after)[..replaced.start + quoted.size] == typed
     prove meaning.words(typed, convention) == earlier + meaning.words(quoted, convention)
     prove meaning.continues_with(typed + after, meaning.words(typed, convention), rest, convention)
   }
@@ -313,7 +312,6 @@ fn location_in(whole: Partial, before: Partial, cursor: Int) -> Location {
 
   index = whole.words.count(word => word.span.end < cursor)
   proof passed_words_come_first(whole.words, cursor)
-  proof if index < whole.words.size { later_words_start_later(whole.words, index) }
   Location {
     index,
     word: if whole.words.get(index) is some(word) and word.span.start <= cursor {

@@ -107,7 +107,5 @@ pub proof fn blank_separates(first: [u8], rest: [u8], convention: Convention) {
     starts_afresh(first + blank, rest[1..], convention)
     starts_afresh(blank, rest[1..], convention)
     prove blank + rest[1..] == rest and first + blank + rest[1..] == first + rest
-  } else {
-    prove first + rest == first
   }
 }

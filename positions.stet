@@ -90,8 +90,6 @@ pub proof fn one_more_byte(line: [u8], at: Int, convention: Convention) {
   claim reading(line[..at + 1], convention) == meaning.step(before, line[at], convention)
   claim layout(line[..at + 1], convention)
     == step(layout(line[..at], convention), before, at, line[at], convention)
-
-  prove line[..at + 1][..at] == line[..at]
 }
 
 // What comes after a cursor can't change the words that have ended before it, or move the start of
@@ -136,9 +134,6 @@ pub proof fn latest_word_starts_afresh(line: [u8], convention: Convention) {
   if start < line.size {
     shorter = line[..line.size - 1]
     latest_word_starts_afresh(shorter, convention)
-    prove shorter[..start] == line[..start]
-  } else {
-    prove line[..start] == line
   }
 }
 

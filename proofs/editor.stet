@@ -27,22 +27,7 @@ proof fn index_is_typed(words: [Word], line: [u8], cursor: Int, convention: Conv
 
   positions.later_text_only_adds(line, cursor, convention)
   passed_words_come_first(words, cursor)
-  prove index <= words.size
-  prove if index > 0 { words[index - 1].span.end < cursor } by {
-    prove reader.spans(words)[index - 1]
-      == positions.layout(line[..cursor], convention).spans[index - 1]
-  }
-
-  prove if index < words.size { cursor <= words[index].span.end } by {
-    prove cursor <= reader.spans(words)[index].1
-  }
-}
-
-proof fn later_words_start_later(words: [Word], index: Int) {
-  require are_in_order(words), 0 <= index < words.size
-  claim every i in index + 1..words.size { words[index].span.end < words[i].span.start }
-
-  if index + 1 < words.size { later_words_start_later(words[..words.size - 1], index) }
+  prove if index > 0 { words[index - 1].span.end < cursor }
 }
 
 // The text before the cursor's word has just the earlier words, and the text after it the later.
@@ -66,13 +51,9 @@ proof fn word_has_edges(
   claim splits_at(line, span.end, index + 1, convention)
 
   positions.later_text_only_adds(line, cursor, convention)
-  prove positions.spans_of(line, convention)[index] == (Int(span.start), Int(span.end))
   if index < meaning.reading(line, convention).words.size {
     positions.ended_word_has_edges(line, index, convention)
     meaning.blank_separates(line[..span.end], line[span.end..], convention)
-    prove line[..span.end] + line[span.end..] == line
-    prove meaning.words(line[..span.end], convention)
-      == meaning.words(line, convention)[..index + 1]
   } else {
     positions.latest_word_starts_afresh(line, convention)
   }

@@ -76,8 +76,6 @@ proof fn agree_from(line: [u8], at: Int, scanned: Scan, convention: Convention) 
 
     token = token_at(line, at, scanned.open, convention)
     agree_from(line, at + token.size, after_token(scanned, token.kind, at), convention)
-  } else {
-    prove line[..at] == line
   }
 }
 
