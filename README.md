@@ -43,15 +43,28 @@ Positions count bytes of UTF-8 from 0. A cursor that's outside the line or insid
 
 This isn't a shell. `$`, `*`, `#`, `;` and `|` are ordinary characters, so the words don't tell you what a shell would run. A `:windows` line is for starting a program directly, and isn't escaped for cmd.exe, a batch file or PowerShell.
 
+## Completing in a line with an unclosed quote
+If the unclosed quote is in the cursor's word, that word seems to run to the end of the line, so `complete` keeps the text after the cursor. If it's in a later word, `complete` replaces the cursor's whole word as usual, unless the marks suggest that the cursor's own quote is the stray one. That's a guess, and NOTES.md has its rule.
+
+```stet
+expect wordsplit.complete(`cp "my file" a "other`, 8, "my fig", :posix).line == `cp "my fig" a "other`
+expect wordsplit.complete(`cp "my f "old files"`, 8, "my fig", :posix).line == `cp "my fig" "old files"`
+```
+
 ## What's proved
-For every input, under each convention:
-- Splitting a joined list succeeds and returns the same list, empty words included (proved.stet).
-- Each byte of a parsed word is the line's byte at the position in `sources`. Those positions rise, and lie inside the word's span. Spans are in order, don't touch, and don't cut a character.
-- When a line is reported as incomplete, it has that kind of quote mark, or its last backslash, at the reported position.
+For every input, under each convention. The claims are in wordsplit.stet and proved.stet.
+- **Joining.** Splitting a joined list succeeds and returns the same list, empty words included.
+- **Splitting.** A line's words, their spans, and whether and why it's incomplete are those of the grammar in grammar.stet, which doesn't use the reader's tables. In it, pieces that touch are one word, and only an unquoted blank ends one. This covers the words of an unfinished line too.
+- **An incomplete line.** The reported mark opens a quote that nothing after it closes. A reported backslash is the line's last byte.
+- **The map.** Each byte of a word is the line's byte at the position in `sources`. Those positions rise, and lie inside the word's span. Spans are in order, don't touch, and don't cut a character.
+- **The cursor.** `locate` and `complete` fail only for a cursor that's outside the line or inside a character, and always for one. `locate` gives the word of `parse_partial` that touches the cursor, if there is one, and counts those that end before it. Its prefix and quote are what splitting finds in the text before the cursor. That quote opens inside the word, and the word begins with the prefix, except just after a backslash under `:windows`.
+- **A completion.** The new line has the same earlier words and then exactly the chosen one, with the cursor at its end and outside any quote. `replaced` and `inserted` give that same line. A finished line stays finished.
+- **The words after a completion** are unchanged, except in the two cases above, where it keeps the text after the cursor. There it deletes nothing after the cursor but a closing mark that's right at it, and what's kept is read as it would be on its own. If that changes later words, the new line has no open quote.
 - No call panics.
 
 ## What's only tested
-- That the conventions are the ones above: where words end, which bytes they keep, which lines are incomplete, and that the reported mark is the one that opened the quote. These are compared with a plain model on generated lines, and on every line of up to six characters drawn from a letter, a space, a line feed, a backslash and the two quotes.
-- `:posix` splitting is also compared with Stet's shlex, and a real `sh` reads back what's joined and completed. `:windows` is checked against Microsoft's documented examples, and not on Windows itself.
-- What `locate` and `complete` return, at each cursor of generated lines and of every such line of up to five characters.
+- That the grammar is the conventions that people know. `:posix` splitting is compared with Stet's shlex, and `:windows` is checked against Microsoft's documented examples, and not on Windows itself. All three are compared with a plain model on generated lines, and on every line of up to six characters drawn from a letter, a space, a line feed, a backslash and the two quotes.
+- Which byte the map names where several equal ones would do, as with halved backslashes and doubled marks. The same model checks that.
+- How a word is written: when it's left bare, which quote a completion uses, and when a space follows it. A real `sh` reads back what's joined and completed under `:posix`, with each ASCII character but NUL.
+- That the guess about a stray quote is what the user meant, which is tried on examples. NOTES.md has lines where it's wrong.
 - Lines of a million words. Each call takes time and memory in proportion to the line.

@@ -46,6 +46,11 @@ test "a quote that's left open in a later word doesn't disturb the ones before i
   expect completed("cp {first} {later}", "my file", convention) == `cp "my file"| ` + later
 }
 
+test "the README's lines with a stray quote" {
+  expect completed(`cp "my f|ile" a "other`, "my fig", :posix) == `cp "my fig"| a "other`
+  expect completed(`cp "my f| "old files"`, "my fig", :posix) == `cp "my fig"| "old files"`
+}
+
 test "a quote that a later mark seems to close is only taken as unclosed on good evidence" {
   expect completed(`cp "a| --to="b c"`, "x", :posix) == `cp "x"| --to="b c"`
   expect completed(`cp "a| "b c"/d "e f"`, "x", :posix) == `cp "x"| "b c"/d "e f"`
