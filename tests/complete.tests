@@ -62,6 +62,19 @@ test "a quote that a later mark seems to close is only taken as unclosed on good
   expect completed(`cp "a| b"/c d it's`, "x", :posix) == `cp "x"| d it's`
 }
 
+test "a later word isn't deleted for having a blank or a mark at the edge of its quotes" {
+  convention = each(Convention.all)
+  later = each(`-m "fix: "`, `-d " "`, `a b "  c"`, `-c "echo 'hi"`, `--a="b" -d " "`)
+  expect completed(`run "fi| ` + later, "file", convention) == `run "file"| ` + later
+}
+
+test "a later word with an escape in it isn't deleted either" {
+  expect completed(`git "fi| -m "\"hi\" there"`, "x", :posix) == `git "x"| -m "\"hi\" there"`
+  expect completed(`cut "fi| my\ file -d " "`, "x", :posix) == `cut "x"| my\ file -d " "`
+  expect completed(`cp "fi| "a"" b"`, "x", :doubled) == `cp "x"| "a"" b"`
+  expect completed(`cd "C:\|" -d " "`, "x", :windows) == `cd "x"| -d " "`
+}
+
 test "a cursor outside the line or inside a character is refused" {
   expect complete("é", each(-1, 1, 3), "a", :posix) fails BadCursor { .. }
 }
