@@ -1,4 +1,4 @@
-import wordsplit { BadCursor, Convention, complete, locate, parse_partial }
+import wordsplit { BadCursor, Convention, Mark, complete, join, locate, parse_partial, quote }
 import ./lines { Key, cursors, short_texts, typed, with_cursor }
 
 fn completed(drawn: Str, word: Str, convention: Convention) -> Text {
@@ -140,4 +140,46 @@ test "beginning a quoted word at the end of a line doesn't change how the others
     expect complete(line + ` "z`, cursor, "b", convention).line
       == complete(line, cursor, "b", convention).line + ` "z`
   }
+}
+
+// Writes a word as `quote` does, or else in the quotes that a user chose, where they exist.
+fn written(word: Str, mark: Mark?, convention: Convention) -> Text {
+  chosen = mark else return quote(word, convention)
+  opening = if chosen is :single and convention is not :windows { "'" } else { `"` }
+  complete(opening, 1, word, convention).line
+}
+
+// The user goes back into a good line, and types `begun`, which leaves a quote open. The answer is
+// known from how the line was built, and not from how it now splits.
+fn expect_keeps(earlier: Str, begun: Str, later: Str, convention: Convention) {
+  line = "{earlier} {begun} {later}"
+
+  // A POSIX backslash can make the marks pair up after all, and a finished line is believed.
+  is_open = parse_partial(line, convention).incomplete is some(:quote(_))
+  if convention is :posix and later.contains(`\`) and not is_open { return }
+
+  done = complete(line, earlier.size + 1 + begun.size, "new", convention)
+  expect done.line == "{earlier} {begun[..1]}new{begun[..1]} {later}"
+}
+
+test "beginning a quoted word before any short word, and completing it, keeps that word" {
+  convention = each(Convention.all)
+  begun = written("fi", each(Mark.all), convention)[..3]
+  mark: Mark? = each(none, :single, :double)
+  for word in short_texts(5) {
+    expect_keeps("cp", begun, written(word, mark, convention), convention)
+  }
+}
+
+test "beginning one among generated words keeps them all" (
+  convention: Convention,
+  earlier: List<List<Key>>,
+  prefix: List<Key>,
+  mark: Mark,
+  later: List<(List<Key>, Mark?)>,
+) {
+  earlier_words = earlier.map(typed)
+  closed = written(typed(prefix), mark, convention)
+  rest = later.map(((keys, chosen)) => written(typed(keys), chosen, convention)).join(" ")
+  expect_keeps(join(earlier_words, convention), closed[..closed.size - 1], rest, convention)
 }
