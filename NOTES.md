@@ -5,7 +5,7 @@
 - **Is an unclosed quote incomplete on Windows too?** Windows itself accepts one. The spec makes no exception, so it's incomplete under every convention.
 - **What does a position count?** Bytes of UTF-8 from 0, as Stet's own strings do.
 - **Does a completion add to the word, or replace it?** It replaces it, so that it can also correct what was typed.
-- **Which quote is the stray one?** `cp "my f|ile" a "other` and `cp "my fi| "old files"` each have three marks, and splitting pairs the first two. That's what was meant in the first line, but in the second, replacing the cursor's word would delete `"old`. So `complete` guesses, by the last rule below. Rule 6 is about the words that splitting finds, except where that rule takes the cursor's quote as the unclosed one. A wrong guess that way, as in `cp "my| old dir"/x --to="other`, deletes nothing but pairs the later marks differently. One the other way, as in `cut "fi| -d " "`, replaces the whole word that `locate` reports.
+- **Which quote is the stray one?** `cp "my f|ile" a "other` and `cp "my fi| "old files"` each have three marks, and splitting pairs the first two. That's what was meant in the first line, but in the second, replacing the cursor's word would delete `"old`. So `complete` guesses, by the last rule below. Rule 6 is about the words that splitting finds, except where that rule takes the cursor's quote as the unclosed one. A wrong guess that way, as in `cp "my| old dir"/x --to="other`, deletes nothing but pairs the later marks differently. One the other way, as in `cut "fi| -d" "`, replaces the whole word that `locate` reports.
 
 ## Rules that must always hold
 1. Joining any list of words and splitting it again gives me the same list, empty words included.
@@ -25,4 +25,6 @@
 - A completion is written in the quote that the cursor is in, or else the one that begins the word, or else as `quote` would write it. Its quote is always closed, and the cursor goes just after it.
 - A completion is followed by a new space only where it would otherwise touch what comes next.
 - If the cursor's word has an unclosed quote, a completion keeps all that's after the cursor, apart from a closing mark that's right at it.
-- If the unclosed quote is in a later word, a completion replaces the cursor's whole word. The exception is a cursor in a quote that seems to be the unclosed one, which is treated as above. That takes all of these: the cursor's word has a blank after the cursor, it doesn't end with that quote's mark, the later quote doesn't begin its word, and closing the quote at the cursor leaves none open.
+- If the unclosed quote is in a later word, a completion replaces the cursor's whole word. The exception is a cursor in a quote that seems to be the unclosed one, which is treated as above. For that, the cursor's word has to have a blank after the cursor, and closing the quote at the cursor has to leave none open. Then either of these is enough:
+  - What would be kept is *well quoted*. It begins with a blank, and each of its words that has both a blank and a mark is in quotes from end to end.
+  - The cursor's word doesn't end with that quote's mark, and the later quote doesn't begin its word.

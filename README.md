@@ -60,11 +60,12 @@ For every input, under each convention. The claims are in wordsplit.stet and pro
 - **The cursor.** `locate` and `complete` fail only for a cursor that's outside the line or inside a character, and always for one. `locate` gives the word of `parse_partial` that touches the cursor, if there is one, and counts those that end before it. Its prefix and quote are what splitting finds in the text before the cursor. That quote opens inside the word, and the word begins with the prefix, except just after a backslash under `:windows`.
 - **A completion.** The new line has the same earlier words and then exactly the chosen one, with the cursor at its end and outside any quote. `replaced` and `inserted` give that same line. A finished line stays finished.
 - **The words after a completion** are unchanged, except in the two cases above, where it keeps the text after the cursor. There it deletes nothing after the cursor but a closing mark that's right at it, and what's kept is read as it would be on its own. If that changes later words, the new line has no open quote.
+- **A quote begun in the middle of a line.** If the line has an open quote, and the cursor is in a quote with well-quoted words after it, a completion keeps them all and leaves no quote open. NOTES.md says what's well quoted.
 - No call panics.
 
 ## What's only tested
 - That the grammar is the conventions that people know. `:posix` splitting is compared with Stet's shlex, and `:windows` is checked against Microsoft's documented examples, and not on Windows itself. All three are compared with a plain model on generated lines, and on every line of up to six characters drawn from a letter, a space, a line feed, a backslash and the two quotes.
 - Which byte the map names where several equal ones would do, as with halved backslashes and doubled marks. The same model checks that.
 - How a word is written: when it's left bare, which quote a completion uses, and when a space follows it. A real `sh` reads back what's joined and completed under `:posix`, with each ASCII character but NUL.
-- That the guess about a stray quote is what the user meant, which is tried on examples. NOTES.md has lines where it's wrong.
+- That the guess about a stray quote is what the user meant. It's tried on generated lines whose later words are bare or wholly in quotes, which shows that those count as well quoted, and otherwise on examples. NOTES.md has lines where it's wrong.
 - Lines of a million words. Each call takes time and memory in proportion to the line.

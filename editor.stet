@@ -109,7 +109,7 @@ pub spec fn reads_back(
 
 // Whether a completion keeps the rest of the cursor's word, by the last two rules in NOTES.md.
 pub spec fn keeps_rest(
-  line: [u8],
+  line: Str,
   cursor: Int,
   word: Word,
   quote: OpenQuote?,
@@ -119,11 +119,17 @@ pub spec fn keeps_rest(
   some(:quote(unclosed)) = whole.incomplete else return false
   if word.span.end == line.size { return true }
   open = quote else return false
+  cut = past_mark(line, cursor, quote)
+  if cut < word.span.end and is_well_quoted_from(line, cut, convention) { return true }
   0 <= cursor < word.span.end < line.size
-    and line[cursor..word.span.end].any(byte => conventions.is_blank(convention, byte))
+    and line.bytes[cursor..word.span.end].any(byte => conventions.is_blank(convention, byte))
     and line[word.span.end - 1] != open.mark.byte
     and whole.words.last()?.span.start != unclosed.at
-    and not meaning.has_open_quote(line[past_mark(line, cursor, quote)..], convention)
+    and not meaning.has_open_quote(line.bytes[cut..], convention)
+}
+
+pub spec fn is_well_quoted_from(line: Str, at: Int, convention: Convention) -> Bool {
+  is_cursor(line, at) and is_well_quoted(line[at..], convention)
 }
 
 // The cursor, or the far side of a closing mark that's right at it.
@@ -144,7 +150,7 @@ pub spec fn splits_at(line: [u8], at: Int, count: Int, convention: Convention) -
 // What's kept after `end` has exactly the words after the cursor's, unless that word is cut short.
 pub spec fn spares_later_words(
   end: Int,
-  line: [u8],
+  line: Str,
   cursor: Int,
   here: Location,
   whole: Partial,
@@ -275,8 +281,11 @@ fn replaced_end(
   cut = if line.get(cursor) == open.mark.byte { cursor + 1 } else { cursor }
   if word_end == line.size { return cut }
 
-  // A later mark closes the cursor's quote, and another is left open. Either may be the stray one,
-  // so splitting is believed if a mark is where it belongs, as both are in `cp "my f|ile" "other`.
+  // A later mark closes the cursor's quote, and another is left open. Either may be the stray one.
+  // Well-quoted words are kept even if their marks also pair the other way: `cut "fi| -d " "`.
+  if cut < word_end and is_well_quoted(line[cut..], convention) { return cut }
+
+  // Otherwise splitting is believed if a mark is where it belongs: `cp "my f|ile" "other`.
   if line[word_end - 1] == open.mark.byte { return word_end }
   if whole.words.last()?.span.start == unclosed.at { return word_end }
 
@@ -287,6 +296,31 @@ fn replaced_end(
   } else {
     word_end
   }
+}
+
+// Whether the rest of a line begins with a blank and leaves no quote open, and none of its words
+// looks as if its marks were paired wrongly.
+fn is_well_quoted(rest: Str, convention: Convention) -> Bool {
+  first = rest.get(0) else return false
+  if not conventions.is_blank(convention, first) { return false }
+
+  alone = reader.read(rest, convention)
+  alone.incomplete is not some(:quote(_))
+    and not alone.words.any(
+      word => seems_mispaired(rest[word.span.start..word.span.end], convention)
+    )
+}
+
+// Marks that are paired wrongly quote the gap between two words, as in `file" "other`. That makes
+// a word that has a blank and a mark, but isn't in quotes from end to end.
+fn seems_mispaired(written: [u8], convention: Convention) -> Bool {
+  first = written.first() else return false
+  if conventions.opened_by(convention, first) is not none and written.last() == first {
+    return false
+  }
+
+  written.any(byte => conventions.is_blank(convention, byte))
+    and written.any(byte => conventions.opened_by(convention, byte) is not none)
 }
 
 // The kind of quote that the user chose: the one that the cursor is in, or that begins the word.

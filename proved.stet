@@ -66,11 +66,19 @@ spec fn has_open_quote(partial: Partial) -> Bool { partial.incomplete is some(:q
 
 // Whether there's no doubt about where the cursor's word ends. This leaves out `keeps_rest`, so
 // that a slip in that rule can't excuse damage to one of these lines.
-spec fn ends_plainly(here: Location, was: Partial, line: [u8]) -> Bool {
+spec fn ends_plainly(
+  here: Location,
+  was: Partial,
+  line: Str,
+  cursor: Int,
+  convention: Convention,
+) -> Bool {
   word = here.word else return true
   some(:quote(unclosed)) = was.incomplete else return true
   open = here.quote else return word.span.end < line.size
+  cut = editor.past_mark(line, cursor, here.quote)
   word.span.end < line.size
+    and (cut >= word.span.end or not editor.is_well_quoted_from(line, cut, convention))
     and (line.get(word.span.end - 1) == open.mark.byte
       or was.words.last()?.span.start == unclosed.at)
 }
@@ -90,7 +98,7 @@ pub proof fn a_completion_changes_just_one_word(
   spec next = here.index + Int(here.word is not none)
 
   claim (words[..here.index] + [word.bytes]).is_prefix_of(reader.texts(now.words))
-  claim if ends_plainly(here, was, line) {
+  claim if ends_plainly(here, was, line, cursor, convention) {
     reader.texts(now.words) == words[..here.index] + [word.bytes] + words[next..]
   }
 
@@ -120,4 +128,25 @@ pub proof fn later_words_only_change_to_mend_a_line(
       and done.replaced.end == editor.past_mark(line, cursor, here.quote)
       and (later.is_empty() or not has_open_quote(now))
   }
+}
+
+// A user who begins a quoted word before well-quoted ones keeps every one of them.
+pub proof fn well_quoted_words_survive_an_open_quote(
+  line: Str,
+  cursor: Int,
+  word: Str,
+  convention: Convention,
+) {
+  require editor.is_well_quoted_from(line, cursor, convention)
+  require has_open_quote(parse_partial(line, convention))
+  require has_open_quote(parse_partial(line[..cursor], convention))
+
+  spec index = locate(line, cursor, convention).index
+  spec now = parse_partial(complete(line, cursor, word, convention).line, convention)
+
+  claim reader.texts(now.words)[index..]
+    == [word.bytes] + reader.texts(parse_partial(line[cursor..], convention).words)
+  claim not has_open_quote(now)
+
+  positions.later_text_only_adds(line, cursor, convention)
 }

@@ -14,9 +14,10 @@ fn survives(words: [Str], convention: Convention) -> Bool {
     and wordsplit.split(completed, convention)[last] == "the end"
 }
 
-// To find the stray quote, a completion reads the rest of the line a second time.
-fn keeps_a_long_rest(convention: Convention) -> Bool {
-  rest = ` "a b"`.repeat(count)
+// To find the stray quote, a completion reads the rest of the line again, and twice if it isn't
+// well quoted.
+fn keeps_a_long_rest(word: Str, convention: Convention) -> Bool {
+  rest = " {word}".repeat(count)
   wordsplit.complete(`"f` + rest, 2, "file", convention).line == `"file"` + rest
 }
 
@@ -30,7 +31,7 @@ fn main() -> u8 {
       return 1
     }
 
-    if not keeps_a_long_rest(convention) {
+    if not (keeps_a_long_rest(`"a b"`, convention) and keeps_a_long_rest(`a="b c"`, convention)) {
       Log.line("a completion lost the rest of a large line under {convention.name}")
       return 1
     }
