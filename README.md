@@ -58,7 +58,7 @@ For every input, under each convention. The claims are in wordsplit.stet and pro
 - **An incomplete line.** The reported mark opens a quote that nothing after it closes. A reported backslash is the line's last byte.
 - **The map.** Each byte of a word is the line's byte at the position in `sources`. Those positions rise, and lie inside the word's span. Spans are in order, don't touch, and don't cut a character.
 - **The cursor.** `locate` and `complete` fail only for a cursor that's outside the line or inside a character, and always for one. `locate` gives the word of `parse_partial` that touches the cursor, if there is one, and counts those that end before it. Its prefix and quote are what splitting finds in the text before the cursor. That quote opens inside the word, and the word begins with the prefix, except just after a backslash under `:windows`.
-- **A completion.** The new line has the same earlier words and then exactly the chosen one, with the cursor at its end and outside any quote. `replaced` and `inserted` give that same line. A finished line stays finished.
+- **A completion.** The new line has the same earlier words and then exactly the chosen one, with the cursor at its end and outside any quote. `replaced` and `inserted` give that same line. The text before the word stays as it was typed. A finished line stays finished.
 - **The words after a completion** are unchanged, except in the two cases above, where it keeps the text after the cursor. There it deletes nothing after the cursor but a closing mark that's right at it, and what's kept is read as it would be on its own. If that changes later words, the new line has no open quote.
 - **A quote begun in the middle of a line.** If the line has an open quote, and the cursor is in a quote with well-quoted words after it, a completion keeps them all and leaves no quote open. NOTES.md says what's well quoted.
 - No call panics.

@@ -107,6 +107,24 @@ pub proof fn a_completion_changes_just_one_word(
   positions.later_text_only_adds(line, cursor, convention)
 }
 
+// The same words can be spelled in other ways, and a shell tells $HOME from '$HOME'. So the text
+// before the cursor's word has to stay as it was typed, and between words nothing is deleted.
+pub proof fn a_completion_leaves_earlier_text_alone(
+  line: Str,
+  cursor: Int,
+  word: Str,
+  convention: Convention,
+) {
+  require editor.is_cursor(line, cursor)
+
+  spec replaced = complete(line, cursor, word, convention).replaced
+
+  claim match locate(line, cursor, convention).word {
+    some(old_word) => replaced.start == old_word.span.start
+    none => replaced.start == replaced.end and cursor - 1 <= replaced.start <= cursor
+  }
+}
+
 // Where the later words aren't the ones that splitting found, the user has lost no text by it, and
 // has a line with no quote left open.
 pub proof fn later_words_only_change_to_mend_a_line(
