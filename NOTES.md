@@ -5,7 +5,12 @@
 - **Is an unclosed quote incomplete on Windows too?** Windows itself accepts one. The spec makes no exception, so it's incomplete under every convention.
 - **What does a position count?** Bytes of UTF-8 from 0, as Stet's own strings do.
 - **Does a completion add to the word, or replace it?** It replaces it, so that it can also correct what was typed.
-- **Which quote is the stray one?** `cp "my f|ile" a "other` and `cp "my fi| "old files"` each have three marks, and splitting pairs the first two. That's what was meant in the first line, but in the second, replacing the cursor's word would delete `"old`. So `complete` guesses, by the last rule below. Rule 6 is about the words that splitting finds, except where that rule takes the cursor's quote as the unclosed one. A wrong guess that way, as in `cp "my| old dir"/x --to="other`, deletes nothing but pairs the later marks differently. One the other way, as in `cut "fi| -d" "`, replaces the whole word that `locate` reports.
+- **Which quote is the stray one?** `cp "my f|ile" a "other` and `cp "my fi| "old files"` each have three marks, and splitting pairs the first two. That's what was meant in the first line, but in the second, replacing the cursor's word would delete `"old`. So `complete` guesses, by the last rule below. Rule 6 is about the words that splitting finds, except where that rule takes the cursor's quote as the unclosed one. Some lines can be read both ways, and these are guessed wrong:
+  - Later text is deleted in `cut "fi| -d" "` and `git "fi| --m="fix: "`, which have the shape of `cp "my| file" "`. It's also deleted in `cp |"my fi "old files"`, where the cursor is in no quote.
+  - Nothing is deleted in `cp "my| old dir"/x --to="other`, but the later marks are paired differently. Nor is it in `cp "my f|ile`, where `ile` becomes a word of its own.
+- **Should a completion ever delete a blank that's after the cursor?** It does, to replace all of `"my| old file"`. But a line that's being edited can be finished by accident, and then the next argument goes too: `cp "my fi| "other`, `cp 'my fi| 'it'\''s'`, `cp my\| backup/`, and on Windows `xcopy "C:\src\|" "D:\dst\"`. Replacing only up to the cursor would never delete later text, here or above, but would leave `old file"` behind. The caller could also be given the choice.
+- **Should the prefix look past the cursor?** It doesn't, so that `"C:\|"` has the prefix `C:\` on Windows. But in `"C:\my dir\\|"`, which `complete` itself writes, the prefix ends in two backslashes where the word has one, so no file matches it. Likewise no quote is reported between the halves of a doubled mark, as in `"a"|"b"`.
+- **Should `join` quote a shell's keywords?** It doesn't, so a line that begins with `done` or `if` splits back, but is a syntax error in a real shell.
 
 ## Rules that must always hold
 1. Joining any list of words and splitting it again gives me the same list, empty words included.
@@ -19,7 +24,7 @@
 - On Windows the first word is read like any other, though the C runtime has no escapes in a program's name. That only matters for a name that has a quote in it, or a backslash before its closing quote.
 - Of backslashes that are halved, the map points to the first half. Of a doubled quote, it points to the second mark.
 - The last word of an unfinished line is what's been typed of it, less half an escape. It runs to the end of the line, and may be empty.
-- A word is written bare if it can be, and otherwise in single quotes under `:posix` and double quotes under the others. `:posix` also quotes any ASCII that a real shell could expand or obey, including `=` unless the word begins with `-`.
+- A word is written bare if it can be, and otherwise in single quotes under `:posix` and double quotes under the others. `:posix` also quotes any ASCII character that a real shell could expand or obey, including `=` unless the word begins with `-`.
 - A cursor at either edge of a word is in that word. Between words, its index is the one that a new word would get.
 - The cursor's quote and prefix depend only on the text before it.
 - A completion is written in the quote that the cursor is in, or else the one that begins the word, or else as `quote` would write it. Its quote is always closed, and the cursor goes just after it.

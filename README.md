@@ -46,6 +46,8 @@ This isn't a shell. `$`, `*`, `#`, `;` and `|` are ordinary characters, so the w
 ## Completing in a line with an unclosed quote
 If the unclosed quote is in the cursor's word, that word seems to run to the end of the line, so `complete` keeps the text after the cursor. If it's in a later word, `complete` replaces the cursor's whole word as usual, unless the marks suggest that the cursor's own quote is the stray one. That's a guess, and NOTES.md has its rule.
 
+A wrong guess can delete text that was meant as later words, and so can a line whose marks pair up by accident, such as `cp "my fi "other`. To see what a completion would delete, look at `replaced`.
+
 ```stet
 expect wordsplit.complete(`cp "my file" a "other`, 8, "my fig", :posix).line == `cp "my fig" a "other`
 expect wordsplit.complete(`cp "my f "old files"`, 8, "my fig", :posix).line == `cp "my fig" "old files"`
@@ -59,7 +61,7 @@ For every input, under each convention. The claims are in wordsplit.stet and pro
 - **The map.** Each byte of a word is the line's byte at the position in `sources`. Those positions rise, and lie inside the word's span. Spans are in order, don't touch, and don't cut a character.
 - **The cursor.** `locate` and `complete` fail only for a cursor that's outside the line or inside a character, and always for one. `locate` gives the word of `parse_partial` that touches the cursor, if there is one, and counts those that end before it. Its prefix and quote are what splitting finds in the text before the cursor. That quote opens inside the word, and the word begins with the prefix, except just after a backslash under `:windows`.
 - **A completion.** The new line has the same earlier words and then exactly the chosen one, with the cursor at its end and outside any quote. `replaced` and `inserted` give that same line. The text before the word stays as it was typed. A finished line stays finished.
-- **The words after a completion** are unchanged, except in the two cases above, where it keeps the text after the cursor. There it deletes nothing after the cursor but a closing mark that's right at it, and what's kept is read as it would be on its own. If that changes later words, the new line has no open quote.
+- **The words after a completion,** as splitting finds them, are unchanged, except in the two cases above where it keeps the text after the cursor. There it deletes nothing after the cursor but a closing mark that's right at it, and what's kept is read as it would be on its own. If that changes later words, the new line has no open quote.
 - **A quote begun in the middle of a line.** If the line has an open quote, and the cursor is in a quote with well-quoted words after it, a completion keeps them all and leaves no quote open. NOTES.md says what's well quoted.
 - No call panics.
 
