@@ -69,5 +69,5 @@ For every input, under each convention. The claims are in wordsplit.stet and pro
 - That the grammar is the conventions that people know. `:posix` splitting is compared with Stet's shlex, and `:windows` is checked against Microsoft's documented examples, and not on Windows itself. All three are compared with a plain model on generated lines, and on every line of up to six characters drawn from a letter, a space, a line feed, a backslash and the two quotes.
 - Which byte the map names where several equal ones would do, as with halved backslashes and doubled marks. The same model checks that.
 - How a word is written: when it's left bare, which quote a completion uses, and when a space follows it. A real `sh` reads back what's joined and completed under `:posix`, with each ASCII character but NUL.
-- That the guess about a stray quote is what the user meant. It's tried on generated lines whose later words are bare or wholly in quotes, which shows that those count as well quoted, and otherwise on examples. NOTES.md has lines where it's wrong.
+- Which text counts as well quoted, and that the guess about a stray quote is what the user meant. They're tried on examples, and on generated lines whose later words are bare or wholly in quotes. NOTES.md has lines where it's wrong.
 - Lines of a million words. Each call takes time and memory in proportion to the line.
