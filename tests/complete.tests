@@ -75,6 +75,16 @@ test "a later word with an escape in it isn't deleted either" {
   expect completed(`cd "C:\|" -d " "`, "x", :windows) == `cd "x"| -d " "`
 }
 
+test "an argument isn't deleted when a stray quote runs the cursor's word into it" {
+  expect completed(`git "fi| --m="fix: "`, "file", :posix) == `git "file"| --m="fix: "`
+  expect completed(`cut "fi| -d" "`, "file", :posix) == `cut "file"| -d" "`
+  expect completed(`awk 'pr| -F' ' data`, "print", :doubled) == `awk 'print'| -F' ' data`
+}
+
+test "nor is it when the cursor is just before the stray quote" {
+  expect completed(`cp |"my fi "old files"`, "new", :posix) == `cp "new"| "my fi "old files"`
+}
+
 test "a cursor outside the line or inside a character is refused" {
   expect complete("é", each(-1, 1, 3), "a", :posix) fails BadCursor { .. }
 }
