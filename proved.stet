@@ -125,6 +125,33 @@ pub proof fn a_completion_leaves_earlier_text_alone(
   }
 }
 
+// The blanks that README.md lists, written apart from the tables that the code uses.
+spec fn is_listed_blank(byte: u8, convention: Convention) -> Bool {
+  match convention {
+    :posix => byte is ' ' | '\t' | '\n'
+    :windows => byte is ' ' | '\t'
+    :doubled => byte is ' ' | '\t' | '\n' | '\r'
+  }
+}
+
+// While a quote is unclosed, any blank may be where the user's next argument begins. So the new
+// line has each one that was after the cursor, and all that followed it, after the completed word.
+pub proof fn nothing_is_deleted_from_a_blank_on(
+  line: Str,
+  cursor: Int,
+  at: Int,
+  word: Str,
+  convention: Convention,
+) {
+  require editor.is_cursor(line, cursor), has_open_quote(parse_partial(line, convention))
+  require cursor <= at < line.size, is_listed_blank(line[at], convention)
+
+  spec done = complete(line, cursor, word, convention)
+
+  claim done.replaced.end <= at
+  claim done.line.bytes[done.cursor..].ends_with(line.bytes[at..])
+}
+
 // Where the later words aren't the ones that splitting found, the user has lost no text by it, and
 // has a line with no quote left open.
 pub proof fn later_words_only_change_to_mend_a_line(

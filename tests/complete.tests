@@ -152,6 +152,33 @@ test "beginning a quoted word at the end of a line doesn't change how the others
   }
 }
 
+fn first_blank(text: Str, convention: Convention) -> Int? {
+  match convention {
+    :posix => text.find_in(ascii_set(" \t\n"))
+    :windows => text.find_in(ascii_set(" \t"))
+    :doubled => text.find_in(ascii_set(" \t\n\r"))
+  }
+}
+
+// This doesn't ask where the cursor's word ends, since a stray quote makes that unreliable.
+fn expect_keeps_from_a_blank_on(line: Str, convention: Convention) {
+  if parse_partial(line, convention).incomplete is not some(:quote(_)) { return }
+  for cursor in cursors(line) {
+    blank = first_blank(line[cursor..], convention) else continue
+    done = complete(line, cursor, "b", convention)
+    expect done.line[done.cursor..].ends_with(line[cursor + blank..])
+  }
+}
+
+test "in every short line with an unclosed quote, all is kept from the next blank on" {
+  convention = each(Convention.all)
+  for line in short_texts(5) { expect_keeps_from_a_blank_on(line, convention) }
+}
+
+test "it's kept in a generated line too" (convention: Convention, keys: List<Key>) {
+  expect_keeps_from_a_blank_on(typed(keys), convention)
+}
+
 // Writes a word as `quote` does, or else in the quotes that a user chose, where they exist.
 fn written(word: Str, mark: Mark?, convention: Convention) -> Text {
   chosen = mark else return quote(word, convention)
