@@ -44,13 +44,28 @@ Positions count bytes of UTF-8 from 0. A cursor that's outside the line or insid
 This isn't a shell. `$`, `*`, `#`, `;` and `|` are ordinary characters, so the words don't tell you what a shell would run. A `:windows` line is for starting a program directly, and isn't escaped for cmd.exe, a batch file or PowerShell.
 
 ## Completing in a line with an unclosed quote
-If the unclosed quote is in the cursor's word, that word seems to run to the end of the line, so `complete` keeps the text after the cursor. If it's in a later word, `complete` replaces the cursor's whole word as usual, unless the marks suggest that the cursor's own quote is the stray one. That's a guess, and NOTES.md has its rule.
-
-A wrong guess can delete text that was meant as later words, and so can a line whose marks pair up by accident, such as `cp "my fi "other`. To see what a completion would delete, look at `replaced`.
+A line can't say which of its quotes is the stray one. A quote out of place is easy to see and mend, but lost text isn't, so in a line that has an unclosed quote anywhere, `complete` follows one rule:
+- The cursor's whole word is replaced only if its own quotes are all closed and it has no blank after the cursor. A quoted or escaped blank counts.
+- Otherwise nothing after the cursor is deleted, except the closing mark of the cursor's quote if it's right at the cursor.
 
 ```stet
+// The cursor is after `my f` in both.
 expect wordsplit.complete(`cp "my file" a "other`, 8, "my fig", :posix).line == `cp "my fig" a "other`
 expect wordsplit.complete(`cp "my f "old files"`, 8, "my fig", :posix).line == `cp "my fig" "old files"`
+```
+
+There are two limits. The first is that the rule can leave the tail of the old word behind, pair later marks differently, and leave a quote open.
+
+```stet
+// The cursor is after `my`.
+expect wordsplit.complete(`cp "my old file" "other`, 6, "my fig", :posix).line == `cp "my fig" old file" "other`
+```
+
+The second is that in a line with no unclosed quote, `complete` replaces the whole word that splitting finds, even if the marks paired up by accident. To see what a completion would delete, look at `replaced`.
+
+```stet
+// The cursor is after `my fi`. This is a finished line of two words, so `other` goes too.
+expect wordsplit.complete(`cp "my fi "other`, 9, "my file", :posix).line == `cp "my file"`
 ```
 
 ## What's proved
@@ -61,13 +76,12 @@ For every input, under each convention. The claims are in wordsplit.stet and pro
 - **The map.** Each byte of a word is the line's byte at the position in `sources`. Those positions rise, and lie inside the word's span. Spans are in order, don't touch, and don't cut a character.
 - **The cursor.** `locate` and `complete` fail only for a cursor that's outside the line or inside a character, and always for one. `locate` gives the word of `parse_partial` that touches the cursor, if there is one, and counts those that end before it. Its prefix and quote are what splitting finds in the text before the cursor. That quote opens inside the word, and the word begins with the prefix, except just after a backslash under `:windows`.
 - **A completion.** The new line has the same earlier words and then exactly the chosen one, with the cursor at its end and outside any quote. `replaced` and `inserted` give that same line. The text before the word stays as it was typed. A finished line stays finished.
-- **The words after a completion,** as splitting finds them, are unchanged, except in the two cases above where it keeps the text after the cursor. There it deletes nothing after the cursor but a closing mark that's right at it, and what's kept is read as it would be on its own. If that changes later words, the new line has no open quote.
-- **A quote begun in the middle of a line.** If the line has an open quote, and the cursor is in a quote with well-quoted words after it, a completion keeps them all and leaves no quote open. NOTES.md says what's well quoted.
+- **The words after a completion,** as splitting finds them, are unchanged in a line with no unclosed quote, and wherever the rule above replaces the whole word. Anywhere else, a completion deletes nothing after the cursor but the mark of the cursor's quote, if that's right at it. What's kept is read as it would be on its own.
+- **A line with an unclosed quote.** A completion never deletes a blank that's after the cursor, or anything beyond that blank. If the cursor is in a quote and a blank comes next, the later words are those of the rest of the line, and no quote is left open unless that rest has its own.
 - No call panics.
 
 ## What's only tested
 - That the grammar is the conventions that people know. `:posix` splitting is compared with Stet's shlex, and `:windows` is checked against Microsoft's documented examples, and not on Windows itself. All three are compared with a plain model on generated lines, and on every line of up to six characters drawn from a letter, a space, a line feed, a backslash and the two quotes.
 - Which byte the map names where several equal ones would do, as with halved backslashes and doubled marks. The same model checks that.
 - How a word is written: when it's left bare, which quote a completion uses, and when a space follows it. A real `sh` reads back what's joined and completed under `:posix`, with each ASCII character but NUL.
-- Which text counts as well quoted, and that the guess about a stray quote is what the user meant. They're tried on examples, and on generated lines whose later words are bare or wholly in quotes. NOTES.md has lines where it's wrong.
 - Lines of a million words. Each call takes time and memory in proportion to the line.

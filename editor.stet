@@ -107,29 +107,19 @@ pub spec fn reads_back(
     and meaning.continues_with(done.line, first, line[done.replaced.end..], convention)
 }
 
-// Whether a completion keeps the rest of the cursor's word, by the last two rules in NOTES.md.
+// Whether a completion keeps the rest of the cursor's word, by the rule in README.md. An unclosed
+// quote is always in the word that runs to the end of the line.
 pub spec fn keeps_rest(
   line: Str,
   cursor: Int,
   word: Word,
-  quote: OpenQuote?,
   whole: Partial,
   convention: Convention,
 ) -> Bool {
-  some(:quote(unclosed)) = whole.incomplete else return false
-  if word.span.end == line.size { return true }
-  open = quote else return false
-  cut = past_mark(line, cursor, quote)
-  if cut < word.span.end and is_well_quoted_from(line, cut, convention) { return true }
-  0 <= cursor < word.span.end < line.size
-    and line.bytes[cursor..word.span.end].any(byte => conventions.is_blank(convention, byte))
-    and line[word.span.end - 1] != open.mark.byte
-    and whole.words.last()?.span.start != unclosed.at
-    and not meaning.has_open_quote(line.bytes[cut..], convention)
-}
-
-pub spec fn is_well_quoted_from(line: Str, at: Int, convention: Convention) -> Bool {
-  is_cursor(line, at) and is_well_quoted(line[at..], convention)
+  whole.incomplete is some(:quote(_))
+    and (word.span.end == line.size or any at, byte in line.bytes {
+      cursor <= at < word.span.end and conventions.is_blank(convention, byte)
+    })
 }
 
 // The cursor, or the far side of a closing mark that's right at it.
@@ -157,7 +147,7 @@ pub spec fn spares_later_words(
   convention: Convention,
 ) -> Bool {
   word = here.word else return splits_at(line, end, here.index, convention)
-  if keeps_rest(line, cursor, word, here.quote, whole, convention) {
+  if keeps_rest(line, cursor, word, whole, convention) {
     end == past_mark(line, cursor, here.quote)
   } else {
     end == word.span.end and splits_at(line, end, here.index + 1, convention)
@@ -263,64 +253,26 @@ fn replaced_end(
   whole: Partial,
   convention: Convention,
 ) -> Size {
-  proved require cursor <= word.span.end and 0 < word.span.end <= line.size
+  proved require cursor <= word.span.end <= line.size
   proved require line.is_boundary(cursor) and line.is_boundary(word.span.end)
   claim cursor <= result <= line.size and line.is_boundary(result)
   claim result
-    == if keeps_rest(line, cursor, word, quote, whole, convention) {
+    == if keeps_rest(line, cursor, word, whole, convention) {
       past_mark(line, cursor, quote)
     } else {
       word.span.end
     }
 
   word_end = word.span.end
-  some(:quote(unclosed)) = whole.incomplete else return word_end
-  open = quote else return if word_end == line.size { cursor } else { word_end }
+  if whole.incomplete is not some(:quote(_)) { return word_end }
+
+  // Only the word that runs to the end of the line can have the unclosed quote.
+  is_closed = word_end < line.size
+  has_blank = line.bytes[cursor..word_end].any(byte => conventions.is_blank(convention, byte))
+  if is_closed and not has_blank { return word_end }
 
   // A mark that's right at the cursor was meant to close its quote, as in "C:\|" on Windows.
-  cut = if line.get(cursor) == open.mark.byte { cursor + 1 } else { cursor }
-  if word_end == line.size { return cut }
-
-  // A later mark closes the cursor's quote, and another is left open. Either may be the stray one.
-  // Well-quoted words are kept even if their marks also pair the other way: `cut "fi| -d " "`.
-  if cut < word_end and is_well_quoted(line[cut..], convention) { return cut }
-
-  // Otherwise splitting is believed if a mark is where it belongs: `cp "my f|ile" "other`.
-  if line[word_end - 1] == open.mark.byte { return word_end }
-  if whole.words.last()?.span.start == unclosed.at { return word_end }
-
-  // It's also believed unless closing the quote here would free another word and mend the line.
-  frees_a_word = line.bytes[cursor..word_end].any(byte => conventions.is_blank(convention, byte))
-  if frees_a_word and reader.read(line[cut..], convention).incomplete is not some(:quote(_)) {
-    cut
-  } else {
-    word_end
-  }
-}
-
-// Whether the rest of a line begins with a blank and leaves no quote open, and none of its words
-// looks as if its marks were paired wrongly.
-fn is_well_quoted(rest: Str, convention: Convention) -> Bool {
-  first = rest.get(0) else return false
-  if not conventions.is_blank(convention, first) { return false }
-
-  alone = reader.read(rest, convention)
-  alone.incomplete is not some(:quote(_))
-    and not alone.words.any(
-      word => seems_mispaired(rest[word.span.start..word.span.end], convention)
-    )
-}
-
-// Marks that are paired wrongly quote the gap between two words, as in `file" "other`. That makes
-// a word that has a blank and a mark, but isn't in quotes from end to end.
-fn seems_mispaired(written: [u8], convention: Convention) -> Bool {
-  first = written.first() else return false
-  if conventions.opened_by(convention, first) is not none and written.last() == first {
-    return false
-  }
-
-  written.any(byte => conventions.is_blank(convention, byte))
-    and written.any(byte => conventions.opened_by(convention, byte) is not none)
+  if quote is some(open) and line.get(cursor) == open.mark.byte { cursor + 1 } else { cursor }
 }
 
 // The kind of quote that the user chose: the one that the cursor is in, or that begins the word.

@@ -64,6 +64,15 @@ pub proof fn the_prefix_begins_the_word(line: Str, cursor: Int, convention: Conv
 
 spec fn has_open_quote(partial: Partial) -> Bool { partial.incomplete is some(:quote(_)) }
 
+// The blanks that README.md lists, written apart from the tables that the code uses.
+spec fn is_listed_blank(byte: u8, convention: Convention) -> Bool {
+  match convention {
+    :posix => byte is ' ' | '\t' | '\n'
+    :windows => byte is ' ' | '\t'
+    :doubled => byte is ' ' | '\t' | '\n' | '\r'
+  }
+}
+
 // Whether there's no doubt about where the cursor's word ends. This leaves out `keeps_rest`, so
 // that a slip in that rule can't excuse damage to one of these lines.
 spec fn ends_plainly(
@@ -75,12 +84,9 @@ spec fn ends_plainly(
 ) -> Bool {
   word = here.word else return true
   some(:quote(unclosed)) = was.incomplete else return true
-  open = here.quote else return word.span.end < line.size
-  cut = editor.past_mark(line, cursor, here.quote)
-  word.span.end < line.size
-    and (cut >= word.span.end or not editor.is_well_quoted_from(line, cut, convention))
-    and (line.get(word.span.end - 1) == open.mark.byte
-      or was.words.last()?.span.start == unclosed.at)
+  word.span.end <= unclosed.at and every at, byte in line.bytes {
+    if cursor <= at < word.span.end { not is_listed_blank(byte, convention) }
+  }
 }
 
 pub proof fn a_completion_changes_just_one_word(
@@ -125,15 +131,6 @@ pub proof fn a_completion_leaves_earlier_text_alone(
   }
 }
 
-// The blanks that README.md lists, written apart from the tables that the code uses.
-spec fn is_listed_blank(byte: u8, convention: Convention) -> Bool {
-  match convention {
-    :posix => byte is ' ' | '\t' | '\n'
-    :windows => byte is ' ' | '\t'
-    :doubled => byte is ' ' | '\t' | '\n' | '\r'
-  }
-}
-
 // While a quote is unclosed, any blank may be where the user's next argument begins. So the new
 // line has each one that was after the cursor, and all that followed it, after the completed word.
 pub proof fn nothing_is_deleted_from_a_blank_on(
@@ -152,9 +149,9 @@ pub proof fn nothing_is_deleted_from_a_blank_on(
   claim done.line.bytes[done.cursor..].ends_with(line.bytes[at..])
 }
 
-// Where the later words aren't the ones that splitting found, the user has lost no text by it, and
-// has a line with no quote left open.
-pub proof fn later_words_only_change_to_mend_a_line(
+// Where the word's end is in doubt, the user loses no text after the cursor but a closing mark.
+// That's the only case in which the later words aren't the ones that splitting found.
+pub proof fn a_word_in_doubt_is_cut_at_the_cursor(
   line: Str,
   cursor: Int,
   word: Str,
@@ -162,36 +159,33 @@ pub proof fn later_words_only_change_to_mend_a_line(
 ) {
   require editor.is_cursor(line, cursor)
 
-  spec was = parse_partial(line, convention)
   spec here = locate(line, cursor, convention)
-  spec done = complete(line, cursor, word, convention)
-  spec now = parse_partial(done.line, convention)
-  spec later = reader.texts(was.words)[here.index + Int(here.word is not none)..]
 
-  claim if reader.texts(now.words)[here.index + 1..] != later {
-    has_open_quote(was)
-      and done.replaced.end == editor.past_mark(line, cursor, here.quote)
-      and (later.is_empty() or not has_open_quote(now))
-  }
+  require not ends_plainly(here, parse_partial(line, convention), line, cursor, convention)
+
+  claim complete(line, cursor, word, convention).replaced.end
+    == editor.past_mark(line, cursor, here.quote)
 }
 
-// A user who begins a quoted word before well-quoted ones keeps every one of them.
-pub proof fn well_quoted_words_survive_an_open_quote(
+// A user who begins a quoted word before other words keeps every one of them, however they're
+// quoted. No quote is left open unless they have one of their own.
+pub proof fn later_words_survive_an_open_quote(
   line: Str,
   cursor: Int,
   word: Str,
   convention: Convention,
 ) {
-  require editor.is_well_quoted_from(line, cursor, convention)
+  require editor.is_cursor(line, cursor)
+  require cursor < line.size, is_listed_blank(line[cursor], convention)
   require has_open_quote(parse_partial(line, convention))
   require has_open_quote(parse_partial(line[..cursor], convention))
 
   spec index = locate(line, cursor, convention).index
+  spec later = parse_partial(line[cursor..], convention)
   spec now = parse_partial(complete(line, cursor, word, convention).line, convention)
 
-  claim reader.texts(now.words)[index..]
-    == [word.bytes] + reader.texts(parse_partial(line[cursor..], convention).words)
-  claim not has_open_quote(now)
+  claim reader.texts(now.words)[index..] == [word.bytes] + reader.texts(later.words)
+  claim has_open_quote(now) == has_open_quote(later)
 
   positions.later_text_only_adds(line, cursor, convention)
 }

@@ -133,8 +133,8 @@ pub fn locate(line: Str, cursor: Int, convention: Convention) -> Location fails 
 
 // Puts `word` in place of the cursor's word, or inserts it if the cursor is between words. Pass the
 // whole word, unquoted. It's written in the kind of quote that the user began, which is then
-// closed. If an unclosed quote seems to have run that word into the next ones, the text after the
-// cursor is kept.
+// closed. In a line with an unclosed quote, the text after the cursor is kept if that quote is the
+// word's own, or if the word has a blank after the cursor. README.md has the rule and its limits.
 pub fn complete(line: Str, cursor: Int, word: Str, convention: Convention) -> Completion
     fails BadCursor {
   claim succeeds == editor.is_cursor(line, cursor)

@@ -14,8 +14,7 @@ fn survives(words: [Str], convention: Convention) -> Bool {
     and wordsplit.split(completed, convention)[last] == "the end"
 }
 
-// To find the stray quote, a completion reads the rest of the line again, and twice if it isn't
-// well quoted.
+// The first quote is a stray one, so all the later marks pair up wrongly.
 fn keeps_a_long_rest(word: Str, convention: Convention) -> Bool {
   rest = " {word}".repeat(count)
   wordsplit.complete(`"f` + rest, 2, "file", convention).line == `"file"` + rest

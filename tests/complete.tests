@@ -39,11 +39,13 @@ test "an unclosed quote doesn't cost the user the rest of the line" {
   expect completed(`cd "C:\|" /q`, `C:\my dir`, :windows) == `cd "C:\my dir"| /q`
 }
 
-test "a quote that's left open in a later word doesn't disturb the ones before it" {
+test "a quote that's left open in a later word only spares a word with a blank after the cursor" {
   convention = each(Convention.all)
   later = each(`a b "other`, `a --to="other`, `a "`, `"a b" c" d`)
-  first = each(`"my f|ile"`, `"my| old file"`, `"my d|ir"/file`, `"my f|"ile`)
+  first = each(`"my f|ile"`, `"my d|ir"/file`, `"my f|"ile`)
   expect completed("cp {first} {later}", "my file", convention) == `cp "my file"| ` + later
+  expect completed(`cp "my| old file" ` + later, "my file", convention)
+    == `cp "my file"| old file" ` + later
 }
 
 test "the README's lines with a stray quote" {
@@ -51,15 +53,30 @@ test "the README's lines with a stray quote" {
   expect completed(`cp "my f| "old files"`, "my fig", :posix) == `cp "my fig"| "old files"`
 }
 
-test "a quote that a later mark seems to close is only taken as unclosed on good evidence" {
+test "the tail of a word can be left behind, but only in a line with an unclosed quote" {
+  expect completed(`cp "my| old file" "other`, "my fig", :posix) == `cp "my fig"| old file" "other`
+  expect completed(`cp "my| old file" dest`, "my fig", :posix) == `cp "my fig"| dest`
+  expect completed(`cp "my| old file" dest\`, "my fig", :posix) == `cp "my fig"| dest\`
+}
+
+test "marks that pair up by accident make one word, which is replaced" {
+  expect completed(`cp "my fi| "other`, "my file", :posix) == `cp "my file"|`
+}
+
+test "a quoted or escaped blank is kept, however the later marks pair up" {
   expect completed(`cp "a| --to="b c"`, "x", :posix) == `cp "x"| --to="b c"`
   expect completed(`cp "a| "b c"/d "e f"`, "x", :posix) == `cp "x"| "b c"/d "e f"`
   expect completed(`cp "a| 'b"c d' e`, "x", :posix) == `cp "x"| 'b"c d' e`
   expect completed(`cd "C:\|" "a b"`, "x", :windows) == `cd "x"| "a b"`
+  expect completed(`cp "a| b"/c d "e`, "x", :posix) == `cp "x"| b"/c d "e`
+  expect completed(`cp "a| b"/c d it's`, "x", :posix) == `cp "x"| b"/c d it's`
+  expect completed(`cp a|b\ c "d`, "x", :posix) == `cp x| b\ c "d`
+  expect completed(`cp "a|"b" c" "d`, "x", :posix) == `cp "x"| b" c" "d`
+}
 
-  // In the first, the open quote begins its word. In the second, closing at the cursor won't help.
-  expect completed(`cp "a| b"/c d "e`, "x", :posix) == `cp "x"| d "e`
-  expect completed(`cp "a| b"/c d it's`, "x", :posix) == `cp "x"| d it's`
+test "a blank is one of the convention's own" {
+  expect completed("cp \"a|\rb\" \"c", "x", :doubled) == "cp \"x\"|\rb\" \"c"
+  expect completed("cp \"a|\rb\" \"c", "x", each(:posix, :windows)) == "cp \"x\"| \"c"
 }
 
 test "a later word isn't deleted for having a blank or a mark at the edge of its quotes" {
@@ -89,6 +106,19 @@ test "a cursor outside the line or inside a character is refused" {
   expect complete("é", each(-1, 1, 3), "a", :posix) fails BadCursor { .. }
 }
 
+fn first_blank(text: Str, convention: Convention) -> Int? {
+  match convention {
+    :posix => text.find_in(ascii_set(" \t\n"))
+    :windows => text.find_in(ascii_set(" \t"))
+    :doubled => text.find_in(ascii_set(" \t\n\r"))
+  }
+}
+
+fn word_has_blank_after(line: Str, cursor: Int, convention: Convention) -> Bool {
+  word = locate(line, cursor, convention).word else return false
+  first_blank(line[cursor..word.span.end], convention) is not none
+}
+
 fn expect_completes(line: Str, word: Str, convention: Convention) {
   was = parse_partial(line, convention)
   for cursor in cursors(line) {
@@ -108,7 +138,7 @@ fn expect_completes(line: Str, word: Str, convention: Convention) {
       // The rest of the word is taken for other words, so only a closing mark may be removed.
       is_mark = done.replaced.end == cursor + 1 and line[cursor] == here.quote?.mark.byte
       expect was.incomplete is some(:quote(_)) and (done.replaced.end == cursor or is_mark)
-      expect later.is_empty() or (here.quote is not none and now.incomplete is not some(:quote(_)))
+      expect later.is_empty() or word_has_blank_after(line, cursor, convention)
     } else {
       expect now_later == later
       expect now.incomplete is none or was.incomplete is not none
@@ -140,23 +170,22 @@ test "the same holds for generated ones" (
   expect_completes(typed(line), typed(word), convention)
 }
 
-test "beginning a quoted word at the end of a line doesn't change how the others complete" (
+test "beginning a quoted word at the end of a line only matters to a word with a blank ahead" (
   convention: Convention,
   keys: List<Key>,
 ) {
   line = typed(keys)
   if parse_partial(line, convention).incomplete is not none { return }
   for cursor in cursors(line) {
-    expect complete(line + ` "z`, cursor, "b", convention).line
-      == complete(line, cursor, "b", convention).line + ` "z`
-  }
-}
-
-fn first_blank(text: Str, convention: Convention) -> Int? {
-  match convention {
-    :posix => text.find_in(ascii_set(" \t\n"))
-    :windows => text.find_in(ascii_set(" \t"))
-    :doubled => text.find_in(ascii_set(" \t\n\r"))
+    finished = complete(line, cursor, "b", convention)
+    done = complete(line + ` "z`, cursor, "b", convention)
+    if word_has_blank_after(line, cursor, convention) {
+      is_mark = line[cursor] == locate(line, cursor, convention).quote?.mark.byte
+      expect done.line[..done.cursor] == finished.line[..finished.cursor]
+      expect done.replaced.end == cursor + Int(is_mark)
+    } else {
+      expect done.line == finished.line + ` "z`
+    }
   }
 }
 
