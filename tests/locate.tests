@@ -37,6 +37,23 @@ test "half an escape isn't in the prefix, but a Windows backslash is" {
   expect found(`cd "C:\|"`, :windows) == (1, `C:"`, `C:\`, 3)
 }
 
+test "on Windows, an even run of backslashes before a mark is halved in the prefix" {
+  expect found(`dir "C:\my dir\\|"`, :windows) == (1, `C:\my dir\`, `C:\my dir\`, 4)
+  expect locate(`dir "C:\my dir\\"`, 16, :windows).quote == OpenQuote { mark: :double, at: 4 }
+  expect found(`a\\|"b c"`, :windows) == (0, `a\b c`, `a\`, none)
+  expect found(`é\\""\\\\|"`, :windows) == (0, `é\\\`, `é\\\`, none)
+}
+
+test "any other run is left as it was typed" {
+  expect found(`dir "C:\|"`, :windows) == (1, `C:"`, `C:\`, 4)
+  expect found(`dir "C:\my dir\\|`, :windows) == (1, `C:\my dir\\`, `C:\my dir\\`, 4)
+  expect found(`"a\\\|"`, :windows) == (0, `a\"`, `a\\\`, 0)
+  expect found(`"a\\|\\"`, :windows) == (0, `a\\`, `a\\`, 0)
+  expect found(`a\\|'`, :windows) == (0, `a\\'`, `a\\`, none)
+  expect found(`"a\\|"`, :doubled) == (0, `a\\`, `a\\`, 0)
+  expect found(`'a\\|"'`, :posix) == (0, `a\\"`, `a\\`, 0)
+}
+
 test "a cursor outside the line or inside a character is refused" {
   at = each(Int.min_value(), -1, 1, 3, Int.max_value())
   expect locate("é", at, :posix) fails BadCursor { .. }
