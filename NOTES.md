@@ -5,7 +5,7 @@
 - **Is an unclosed quote incomplete on Windows too?** Windows itself accepts one. The spec makes no exception, so it's incomplete under every convention.
 - **What does a position count?** Bytes of UTF-8 from 0, as Stet's own strings do.
 - **Does a completion add to the word, or replace it?** It replaces it, so that it can also correct what was typed.
-- **Should the prefix look past the cursor?** It doesn't, so that `"C:\|"` has the prefix `C:\` on Windows. But in `"C:\my dir\\|"`, which `complete` itself writes, the prefix ends in two backslashes where the word has one, so no file matches it. Likewise no quote is reported between the halves of a doubled mark, as in `"a"|"b"`.
+- **Is a quote open between the halves of a doubled mark?** None is reported there, as in `"a"|"b"`.
 - **Should `join` quote a shell's keywords?** It doesn't, so a line that begins with `done` or `if` splits back, but is a syntax error in a real shell.
 
 ## Rules that must always hold
@@ -24,7 +24,7 @@
 - The last word of an unfinished line is what's been typed of it, less half an escape. It runs to the end of the line, and may be empty.
 - A word is written bare if it can be, and otherwise in single quotes under `:posix` and double quotes under the others. `:posix` also quotes any ASCII character that a real shell could expand or obey, including `=` unless the word begins with `-`.
 - A cursor at either edge of a word is in that word. Between words, its index is the one that a new word would get.
-- The cursor's quote and prefix depend only on the text before it.
+- The cursor's quote depends only on the text before it. So does its prefix, apart from the run of Windows backslashes that README.md describes.
 - A completion is written in the quote that the cursor is in, or else the one that begins the word, or else as `quote` would write it. Its quote is always closed, and the cursor goes just after it.
 - A completion is followed by a new space only where it would otherwise touch what comes next.
 - In README.md's rule for a line with an unclosed quote, the mark of the cursor's quote counts as its closing mark even where splitting finds it escaped or doubled, as in `cd "C:\|" /q` on Windows, where `|` is the cursor.

@@ -32,6 +32,8 @@ demo/main.stet is a whole program to start from.
 | `locate(line, cursor, convention)` | The `index` of the cursor's word, the `word`, its `prefix` before the cursor, and the open `quote`. |
 | `complete(line, cursor, word, convention)` | The new `line` and `cursor` with `word` in place of the cursor's word, and the same change as `replaced` and `inserted`. |
 
+The `prefix` is what the word would be if the line ended at the cursor, with one exception. Under `:windows`, if the cursor is right before a `"` and right after a run of backslashes of even length, the prefix has half of that run. So just inside the closing mark of `"C:\my dir\\"`, it's `C:\my dir\`.
+
 Positions count bytes of UTF-8 from 0. A cursor that's outside the line or inside a character fails with `BadCursor`.
 
 ## Conventions
@@ -74,7 +76,7 @@ For every input, under each convention. The claims are in wordsplit.stet and pro
 - **Splitting.** A line's words, their spans, and whether and why it's incomplete are those of the grammar in grammar.stet, which doesn't use the reader's tables. In it, pieces that touch are one word, and only an unquoted blank ends one. This covers the words of an unfinished line too.
 - **An incomplete line.** The reported mark opens a quote that nothing after it closes. A reported backslash is the line's last byte.
 - **The map.** Each byte of a word is the line's byte at the position in `sources`. Those positions rise, and lie inside the word's span. Spans are in order, don't touch, and don't cut a character.
-- **The cursor.** `locate` and `complete` fail only for a cursor that's outside the line or inside a character, and always for one. `locate` gives the word of `parse_partial` that touches the cursor, if there is one, and counts those that end before it. Its prefix and quote are what splitting finds in the text before the cursor. That quote opens inside the word, and the word begins with the prefix, except just after a backslash under `:windows`.
+- **The cursor.** `locate` and `complete` fail only for a cursor that's outside the line or inside a character, and always for one. `locate` gives the word of `parse_partial` that touches the cursor, if there is one, and counts those that end before it. Its prefix and quote are what splitting finds in the text before the cursor, apart from the halved run above. That quote opens inside the word. The word begins with the prefix, except under `:windows` when the cursor is inside a run of backslashes, or between a backslash and the mark that it escapes.
 - **A completion.** The new line has the same earlier words and then exactly the chosen one, with the cursor at its end and outside any quote. `replaced` and `inserted` give that same line. The text before the word stays as it was typed. A finished line stays finished.
 - **The words after a completion,** as splitting finds them, are unchanged in a line with no unclosed quote, and wherever the rule above replaces the whole word. Anywhere else, a completion deletes nothing after the cursor but the mark of the cursor's quote, if that's right at it. What's kept is read as it would be on its own.
 - **A line with an unclosed quote.** A completion never deletes a blank that's after the cursor, or anything beyond that blank. If the cursor is in a quote and a blank comes next, the later words are those of the rest of the line, and no quote is left open unless that rest has its own.

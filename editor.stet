@@ -23,7 +23,8 @@ pub data Location {
   index: Size,
   // The whole word that the cursor is in or touches, or none between words.
   word: Word?,
-  // What that word would be if the line ended at the cursor. Match candidates against this.
+  // What that word would be if the line ended at the cursor. Match candidates against this. On
+  // Windows, an even run of backslashes is halved if a double quote mark is right at the cursor.
   prefix: Text,
   // The quote that the text before the cursor leaves open, even if the rest of the line closes it.
   quote: OpenQuote?,
@@ -55,17 +56,25 @@ pub spec fn finds_word(here: Location, words: [Word], cursor: Int) -> Bool {
     }
 }
 
-// The index, the prefix and the quote are those at the end of the text before the cursor.
-pub spec fn finds_typed(here: Location, typed: [u8], convention: Convention) -> Bool {
+// The index, the prefix and the quote are those at the end of the text before the cursor, except
+// that a Windows mark at the cursor halves an even run of backslashes.
+pub spec fn finds_typed(here: Location, line: [u8], cursor: Int, convention: Convention) -> Bool {
+  if not 0 <= cursor <= line.size { return false }
+
+  typed = line[..cursor]
   end = meaning.reading(typed, convention)
-  here.index == end.words.size
-    and here.prefix.bytes == (meaning.words_of(end, convention).get(here.index) else [])
-    and match here.quote {
-      some(open) => {
-        end.place == :quoted(open.mark) and open.at == positions.layout(typed, convention).opened_at
-      }
-      none => end.place is not :quoted(_)
+  prefix = if convention is :windows and line.get(cursor) == '"' and end.held % 2 == 0 {
+    end.word + repeated_byte('\\', end.held / 2)
+  } else {
+    meaning.words_of(end, convention).get(here.index) else []
+  }
+
+  here.index == end.words.size and here.prefix.bytes == prefix and match here.quote {
+    some(open) => {
+      end.place == :quoted(open.mark) and open.at == positions.layout(typed, convention).opened_at
     }
+    none => end.place is not :quoted(_)
+  }
 }
 
 pub fn locate(line: Str, cursor: Int, convention: Convention) -> Location fails BadCursor {
@@ -74,12 +83,20 @@ pub fn locate(line: Str, cursor: Int, convention: Convention) -> Location fails 
     finds_word(result, reader.read(line, convention).words, cursor)
   }
 
-  claim if succeeds { finds_typed(result, line.bytes[..cursor], convention) }
+  claim if succeeds { finds_typed(result, line, cursor, convention) }
 
   before = read_before(line, cursor, convention)
   whole = reader.read(line, convention)
   proof index_is_typed(whole.words, line, cursor, convention)
-  location_in(whole, before, cursor)
+  var here = location_in(whole, before, cursor)
+  if convention is :windows and line.get(cursor) == '"' {
+    // An odd run is left whole, since its mark was probably meant to close a quote, as in "C:\|".
+    run = cursor - line[..cursor].trim_end_chars(`\`).size
+    proof windows_holds_the_whole_run(line.bytes[..cursor])
+    if run % 2 == 0 { here.prefix.truncate(here.prefix.size - run / 2) }
+  }
+
+  here
 }
 
 // The new line is the old one with that edit, and the cursor is in what was inserted.
@@ -164,6 +181,10 @@ pub fn complete(line: Str, cursor: Int, word: Str, convention: Convention) -> Co
       line,
       convention,
     )
+  }
+
+  claim if succeeds and meaning.is_finished(meaning.reading(line, convention), convention) {
+    meaning.is_finished(meaning.reading(result.line, convention), convention)
   }
 
   claim if succeeds {

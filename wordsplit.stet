@@ -126,7 +126,7 @@ pub fn locate(line: Str, cursor: Int, convention: Convention) -> Location fails 
     editor.finds_word(result, parse_partial(line, convention).words, cursor)
   }
 
-  claim if succeeds { editor.finds_typed(result, line.bytes[..cursor], convention) }
+  claim if succeeds { editor.finds_typed(result, line, cursor, convention) }
 
   editor.locate(line, cursor, convention)
 }
@@ -145,6 +145,10 @@ pub fn complete(line: Str, cursor: Int, word: Str, convention: Convention) -> Co
       line,
       convention,
     )
+  }
+
+  claim if succeeds and meaning.is_finished(meaning.reading(line, convention), convention) {
+    meaning.is_finished(meaning.reading(result.line, convention), convention)
   }
 
   claim if succeeds {

@@ -84,3 +84,13 @@ proof fn gap_has_edges(line: [u8], cursor: Int, words: [Word], convention: Conve
   meaning.starts_afresh(line[..at], line[at..], convention)
   prove line[..at] + line[at..] == line
 }
+
+// What's held at the end of a Windows line is all of the backslashes that end it.
+proof fn windows_holds_the_whole_run(line: [u8]) {
+  spec start = line.size - meaning.reading(line, :windows).held
+
+  claim start >= 0 and line.get(start - 1) != '\\'
+  claim every at in start..line.size { line[at] == '\\' }
+
+  if line.size > 0 { windows_holds_the_whole_run(line[..line.size - 1]) }
+}

@@ -20,6 +20,11 @@ fn keeps_a_long_rest(word: Str, convention: Convention) -> Bool {
   wordsplit.complete(`"f` + rest, 2, "file", convention).line == `"file"` + rest
 }
 
+fn halves_a_long_run() -> Bool {
+  run = `\`.repeat(count)
+  wordsplit.locate(run + run + `"`, 2 * count, :windows).prefix == run
+}
+
 fn main() -> u8 {
   backslashes = `\`.repeat(count) + `"` + `\`.repeat(count)
   quotes = `'"`.repeat(count)
@@ -34,6 +39,11 @@ fn main() -> u8 {
       Log.line("a completion lost the rest of a large line under {convention.name}")
       return 1
     }
+  }
+
+  if not halves_a_long_run() {
+    Log.line("a long run of backslashes wasn't halved in a prefix")
+    return 1
   }
 
   0
