@@ -45,6 +45,10 @@ Positions count bytes of UTF-8 from 0. A cursor that's outside the line or insid
 
 This isn't a shell. `$`, `*`, `#`, `;` and `|` are ordinary characters, so the words don't tell you what a shell would run. A `:windows` line is for starting a program directly, and isn't escaped for cmd.exe, a batch file or PowerShell.
 
+Two limits matter if the line goes on to a real shell or to Windows:
+- `join` leaves a shell's keywords bare. `join(["done", "x"], :posix)` is `done x`, which splits back, but is a syntax error in `sh`.
+- Under `:windows`, a program's name is read like any other word, though the C runtime has no escapes there. So `"C:\dir\"p.exe a` is incomplete. That only matters for a name that has a quote in it, or a backslash before its closing quote.
+
 ## Completing in a line with an unclosed quote
 A line can't say which of its quotes is the stray one. A quote out of place is easy to see and mend, but lost text isn't, so in a line that has an unclosed quote anywhere, `complete` follows one rule:
 - The cursor's whole word is replaced only if its own quotes are all closed and it has no blank after the cursor. A quoted or escaped blank counts.

@@ -17,6 +17,8 @@ test quote {
   `it's "x"`, :doubled   => `"it's ""x"""`
 }
 
+test "a shell's keywords are left bare" { expect join(["done", "x"], :posix) == "done x" }
+
 test "words are joined by one space, and an empty one isn't lost" {
   expect join([], :posix) == ""
   expect join(["cp", "", "a b"], :posix) == "cp '' 'a b'"

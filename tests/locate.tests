@@ -31,6 +31,10 @@ test "a cursor is in a quote from its opening mark to its closing one" {
   expect locate(`é a"b"'c`, 9, :posix).quote == OpenQuote { mark: :single, at: 7 }
 }
 
+test "no quote is reported between the halves of a doubled mark" {
+  expect found(`"a"|"b"`, each(:windows, :doubled)) == (0, `a"b`, "a", none)
+}
+
 test "half an escape isn't in the prefix, but a Windows backslash is" {
   expect found(`cp a\| b`, :posix) == (1, "a b", "a", none)
   expect found(`cp \|`, :posix) == (1, "", "", none)

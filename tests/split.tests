@@ -56,6 +56,10 @@ test "windows: backslashes count only before a quote" {
   expect windows(`copy "C:\my dir\"`) fails :quote(OpenQuote { mark: :double, at: 5 })
 }
 
+test "windows: a program's name is read like any other word" {
+  expect windows(`"C:\dir\"p.exe a`) fails :quote(OpenQuote { mark: :double, at: 0 })
+}
+
 test "windows: single quotes and line breaks are ordinary" {
   expect windows("'a\tb' c\nd \"\" %PATH%") == ["'a", "b'", "c\nd", "", "%PATH%"]
 }
