@@ -12,6 +12,9 @@ None.
 6. A completion reads back as exactly the word that I chose, and the text before that word stays as I typed it.
 7. In a finished line, a completion changes no other word, and the line stays finished.
 8. In a line with an unclosed quote, a completion never deletes a blank that's after my cursor, or anything beyond that blank.
+9. Tab never takes away what I typed. My word only grows, the text before that word and after my cursor is all still there, and under `:posix` no byte is deleted or changed.
+10. Tab never chooses for me. Unless the word is done, a second Tab finds the same matches and changes nothing.
+11. In a finished line, Tab changes no other word, and the line stays finished.
 
 ## Other rules
 - There are three conventions: a POSIX shell's, the Microsoft C runtime's, and one with doubled marks and no backslash escapes.
@@ -28,4 +31,8 @@ None.
 - A completion replaces its word, and doesn't just add to it, so that it can also correct what was typed.
 - A completion is written in the quote that the cursor is in, or else the one that begins the word, or else as `quote` would write it. Its quote is always closed, and the cursor goes just after it.
 - A completion is followed by a new space only where it would otherwise touch what comes next.
-- In README.md's rule for a line with an unclosed quote, the mark of the cursor's quote counts as its closing mark even where splitting finds it escaped or doubled, as in `cd "C:\|" /q` on Windows.
+- In README.md's rules for a line with an unclosed quote, the mark of the cursor's quote counts as its closing mark even where splitting finds it escaped or doubled, as in `cd "C:\|" /q` on Windows. That goes for a completion and for Tab.
+- A candidate that's given twice has the place among the matches where it was first given.
+- The characters that Tab won't cut are Unicode code points, as for a cursor. It can stop between a letter and a combining accent.
+- A POSIX backslash and line feed that touch the end of a word are part of that word, so Tab doesn't edit just before them. Where Tab begins a new word just before them, it puts a space after the cursor, so that the word doesn't join the next line's.
+- When Tab moves the cursor past a closing mark that I typed, its edit replaces that mark and writes it again. When Tab changes nothing, its edit is an empty one at the cursor.
