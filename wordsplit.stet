@@ -10,9 +10,11 @@ must not panic
 import ./conventions
 import ./editor
 import ./grammar
+import ./matching
 import ./meaning
 import ./positions
 import ./reader
+import ./tab_key
 import ./writer
 
 pub type Convention = conventions.Convention
@@ -25,6 +27,9 @@ pub type Incomplete = reader.Incomplete
 pub type Location = editor.Location
 pub type Completion = editor.Completion
 pub type BadCursor = editor.BadCursor
+pub type Candidate = matching.Candidate
+pub type Kind = matching.Kind
+pub type Tab = tab_key.Tab
 
 // Returns the words of a line, without their quotes and escapes.
 pub fn split(line: Str, convention: Convention) -> List<Text> fails Incomplete {
@@ -163,4 +168,12 @@ pub fn complete(line: Str, cursor: Int, word: Str, convention: Convention) -> Co
   }
 
   editor.complete(line, cursor, word, convention)
+}
+
+// Does what a Tab key does. It finds the candidates that match the cursor's prefix, and extends the
+// word by as much as they all share. If the only match is final, it also ends the word. README.md
+// says where it edits, and how it writes.
+pub fn tab(line: Str, cursor: Int, convention: Convention, candidates: [Candidate]) -> Tab
+    fails BadCursor {
+  tab_key.press(line, cursor, convention, candidates)
 }
