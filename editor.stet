@@ -91,13 +91,15 @@ pub fn locate(line: Str, cursor: Int, convention: Convention) -> Location fails 
   var here = location_in(whole, before, cursor)
   if convention is :windows and line.get(cursor) == '"' {
     // An odd run is left whole, since its mark was probably meant to close a quote, as in "C:\|".
-    run = cursor - line[..cursor].trim_end_chars(`\`).size
+    run = final_backslashes(line[..cursor])
     proof windows_holds_the_whole_run(line.bytes[..cursor])
     if run % 2 == 0 { here.prefix.truncate(here.prefix.size - run / 2) }
   }
 
   here
 }
+
+pub fn final_backslashes(text: Str) -> Size { text.size - text.trim_end_chars(`\`).size }
 
 // The new line is the old one with that edit, and the cursor is in what was inserted.
 pub spec fn is_edit_of(done: Completion, line: [u8]) -> Bool {

@@ -35,15 +35,32 @@ pub fn quote(word: Str, convention: Convention) -> Text {
 fn can_be_bare(word: [u8], convention: Convention) -> Bool {
   first = word.first() else return false
   match convention {
-    :posix => word.all(byte => is_plain_in_shell(byte) or (byte == '=' and first == '-'))
+    :posix => word.all(byte => is_plain_in_shell(byte, first == '-'))
     :windows => word.all(byte => byte > ' ' and byte != '"')
     :doubled => word.all(byte => byte > ' ' and byte != '"' and byte != '\'')
   }
 }
 
-fn is_plain_in_shell(byte: u8) -> Bool {
+fn is_plain_in_shell(byte: u8, is_option: Bool) -> Bool {
   byte is 'a'..='z' | 'A'..='Z' | '0'..='9' | '_' | '-' | '+' | '.' | ',' | '/' | ':' | '@'
     or byte >= 128
+    or (byte == '=' and is_option)
+}
+
+// Writes more of a POSIX word that begins with `prefix`, for a place that's outside any quote.
+pub fn escape_after(prefix: Str, text: Str) -> Text {
+  is_option = (prefix.get(0) else text.get(0)) == '-'
+  var out = List<u8>()
+  for byte in text.bytes {
+    if byte == '\n' {
+      out.extend("'\n'")  // A backslash would join the lines.
+    } else {
+      if not is_plain_in_shell(byte, is_option) { out.push('\\') }
+      out.push(byte)
+    }
+  }
+
+  out.utf8() else never
 }
 
 // Writes a word between two of `mark`.

@@ -9,6 +9,12 @@ fn matches(drawn: Str, candidates: [Candidate]) -> List<Candidate> {
   tab(line, cursor, :posix, candidates).matches
 }
 
+fn tabbed(drawn: Str, candidates: [Candidate], convention: Convention = :posix) -> Text {
+  (line, cursor) = with_cursor(drawn)
+  done = tab(line, cursor, convention, candidates).completion
+  "{done.line[..done.cursor]}|{done.line[done.cursor..]}"
+}
+
 test "the matches begin with the prefix, byte for byte, and come in order, each once" {
   cafes = [file("my café"), file("notes"), file("my cafè"), file("my café")]
   expect matches(`cp "my|`, cafes) == [file("my café"), file("my cafè")]
@@ -35,4 +41,73 @@ test "if nothing else matches, what follows the first = does" {
 test "a cursor outside the line or inside a character is refused" {
   at = each(Int.min_value(), -1, 1, 3, Int.max_value())
   expect tab("é", at, each(Convention.all), [file("é")]) fails BadCursor { .. }
+}
+
+test "outside a POSIX quote, what was typed stays, and the addition has backslashes" {
+  expect tabbed("cd ~/Doc|", [folder("~/Documents/"), folder("~/Downloads/")]) == "cd ~/Documents/|"
+  expect tabbed(`cp my\ f| dest`, [file("my file (1).txt")]) == `cp my\ file\ \(1\).txt| dest`
+  expect tabbed(`cp "a b"|`, [folder(`a b'é"$\`)]) == `cp "a b"\'é\"\$\\|`
+  expect tabbed(`cp a\\|`, [folder(`a\b`)]) == `cp a\\b|`
+  expect tabbed("cd |", [folder("~/")]) == `cd \~/|`
+  expect tabbed("cp a|", [file("a\nb\n")]) == "cp a'\n'b'\n' |"
+}
+
+test "an = is left bare only in an option" {
+  expect tabbed("tar --fi|", [folder("--file=")]) == "tar --file=|"
+  expect tabbed("tar |", [folder("--file=")]) == "tar --file=|"
+  expect tabbed("tar '-'|", [folder("-f=")]) == "tar '-'f=|"
+  expect tabbed("env a|", [folder("a-b=")]) == `env a-b\=|`
+}
+
+test "a word keeps what comes before a value that matched" {
+  candidates = [file("backup 1.tar"), file("notes")]
+  expect tabbed("tar --file=ba|", candidates) == `tar --file=backup\ 1.tar |`
+  expect tabbed("tar --file=ba|", candidates, each(:windows, :doubled))
+    == `tar "--file=backup 1.tar" |`
+  expect tabbed("tar --file=|", [file("")]) == "tar --file= |"
+}
+
+test "several matches give the beginning that they share, in whole characters" {
+  convention = each(Convention.all)
+  expect tabbed("git che|", [file("check"), file("checkout")], convention) == "git check|"
+  expect tabbed("cp c|", [file("café"), file("cafè")], convention) == "cp caf|"
+}
+
+test "nothing changes with no match, or with nothing to add to a word that isn't done" {
+  convention = each(Convention.all)
+  expect tabbed("ls z|", [file("a")], convention) == "ls z|"
+  expect tabbed(`ls a"b"|`, [file("abc"), file("abd")], convention) == `ls a"b"|`
+  expect tabbed(`ls a"b"|`, [file("ab"), folder("ab")], convention) == `ls a"b"|`
+  expect tabbed("ls |", [folder("")], convention) == "ls |"
+}
+
+test "a done word is followed by a space only at the end of the line" {
+  convention = each(Convention.all)
+  expect tabbed(each("ls |", "ls a|", "ls ab|"), [file("ab"), file("ab")], convention) == "ls ab |"
+  expect tabbed(each("ls | c", "ls a| c", "ls ab| c"), [file("ab")], convention) == "ls ab| c"
+}
+
+test "a done word that's empty is written once" {
+  expect tabbed(each("ls |", "ls ''|"), [file("")]) == "ls '' |"
+  expect tabbed(each("ls |", `ls ""|`), [file("")], each(:windows, :doubled)) == `ls "" |`
+}
+
+test "outside a quote under the other conventions, the word is written afresh" {
+  expect tabbed(`dir C:\Pro| /s`, [folder(`C:\Program Files\`)], :windows)
+    == `dir "C:\Program Files\\"| /s`
+  expect tabbed(`dir "C:\Program Files\\"a| /s`, [file(`C:\Program Files\app.exe`)], :windows)
+    == `dir "C:\Program Files\app.exe"| /s`
+  expect tabbed("cd my|", [folder("my dir/")], :doubled) == `cd "my dir/"|`
+  expect tabbed("cd 'it'|", [folder("it's/")], :doubled) == "cd 'it''s/'|"
+}
+
+test "inside a word, or after half an escape, Tab only reports the matches" {
+  drawn = each(`cp my\| backup/`, `cp my\|`, "cp m|y x", "cp |my", "cp \\|\n", "cp my|\\\n x")
+  expect matches(drawn, [file("my file")]) == [file("my file")]
+  expect tabbed(drawn, [file("my file")]) == drawn
+}
+
+test "a new word doesn't join the one on a continued line" {
+  expect tabbed("cp |\\\ny", [each(file("a"), folder("a"))]) == "cp a| \\\ny"
+  expect tabbed("cp a\\\n|", [file("ab")]) == "cp a\\\nb |"
 }
