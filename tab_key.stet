@@ -1,8 +1,8 @@
 // What an editor does for the Tab key. Unlike a completion, it only adds to what was typed.
 
-import ./conventions { Convention }
+import ./conventions { Convention, Mark }
 import ./editor { BadCursor, Completion, Location }
-import ./matching { Candidate }
+import ./matching { Candidate, Found }
 import ./reader { Span }
 import ./writer
 
@@ -22,7 +22,9 @@ pub fn press(line: Str, cursor: Int, convention: Convention, candidates: [Candid
     return Tab { matches: found.matches, completion: edited(line, cursor, cursor, "") }
   }
 
-  var completion = if convention is :posix {
+  var completion = if here.quote is some(open) {
+    add_in_quote(line, cursor, open.mark, found, convention)
+  } else if convention is :posix {
     add_escaped(line, cursor, here, found.addition)
   } else {
     editor.complete(line, cursor, here.prefix + found.addition, convention)
@@ -37,15 +39,42 @@ pub fn press(line: Str, cursor: Int, convention: Convention, candidates: [Candid
   Tab { matches: found.matches, completion }
 }
 
-// Tab edits between words and at the end of one.
+// Tab edits between words and at the end of one, which includes just inside its closing mark.
 fn can_edit(line: Str, cursor: Size, here: Location, convention: Convention) -> Bool {
-  if here.quote is not none { return false }
-
   // Half an escape would take the first character that was added.
-  if convention is :posix and editor.final_backslashes(line[..cursor]) % 2 == 1 { return false }
+  has_escapes = convention is :posix and here.quote?.mark != :single
+  if has_escapes and editor.final_backslashes(line[..cursor]) % 2 == 1 { return false }
 
   word = here.word else return true
-  word.span.end == cursor
+  open = here.quote else return word.span.end == cursor
+  end = cursor + Int(line.get(cursor) == open.mark.byte)
+  if word.span.end == end { return true }
+
+  // An unclosed quote makes a word seem to run on into the next, as in `cp "my fi| "other file"`.
+  line.get(end) is some(byte)
+    and conventions.is_blank(convention, byte)
+    and reader.read(line, convention).incomplete is some(:quote(_))
+}
+
+fn add_in_quote(
+  line: Str,
+  cursor: Size,
+  mark: Mark,
+  found: Found,
+  convention: Convention,
+) -> Completion {
+  is_at_mark = line.get(cursor) == mark.byte
+
+  // What Windows backslashes mean depends on what follows them, so the prefix's are written again.
+  run = if convention is :windows { editor.final_backslashes(line[..cursor]) } else { 0 }
+  meant = if is_at_mark and run % 2 == 0 { run / 2 } else { run }
+  text = line[cursor - meant..cursor] + found.addition
+
+  // Typing between a doubled backslash and its mark would turn it into two.
+  is_doubled = convention is :windows and is_at_mark and text.ends_with(`\`)
+  leaves_quote = found.is_done() or is_doubled
+  quoted = writer.quote_with(text, convention, mark, is_closed: leaves_quote)
+  edited(line, cursor - run, cursor + Int(leaves_quote and is_at_mark), quoted[1..])
 }
 
 // Adds to a POSIX word outside any quote, or begins one.

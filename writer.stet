@@ -13,6 +13,15 @@ pub spec fn spells(written: [u8], word: [u8], convention: Convention) -> Bool {
     and end.word + repeated_byte('\\', end.held) == word
 }
 
+// Whether `written` is a line of just this word, which ends inside a quote.
+spec fn spells_so_far(written: [u8], word: [u8], convention: Convention, mark: Mark) -> Bool {
+  end = reading(written, convention)
+  end.place == :quoted(mark)
+    and (end.held == 0 or convention is :windows)
+    and end.words.is_empty()
+    and end.word + repeated_byte('\\', end.held) == word
+}
+
 // Whether `written` is an open quote that holds `text`, and then `held` backslashes.
 spec fn is_open(written: [u8], text: [u8], held: Int, convention: Convention, mark: Mark) -> Bool {
   reading(written, convention) == Reading { place: :quoted(mark), held, word: text, words: [] }
@@ -63,19 +72,23 @@ pub fn escape_after(prefix: Str, text: Str) -> Text {
   out.utf8() else never
 }
 
-// Writes a word between two of `mark`.
-pub fn quote_with(word: Str, convention: Convention, mark: Mark) -> Text {
+// Writes a word between two of `mark`, or after one if the quote is to be left open.
+pub fn quote_with(word: Str, convention: Convention, mark: Mark, is_closed: Bool = true) -> Text {
   proved require conventions.has_mark(convention, mark)
-  claim spells(result, word, convention)
+  claim if is_closed {
+    spells(result, word, convention)
+  } else {
+    spells_so_far(result, word, convention, mark)
+  }
 
   var out: List<u8> = [mark.byte]
   match convention {
     :posix => add_posix(edit out, word, mark)
-    :windows => add_windows(edit out, word)
+    :windows => add_windows(edit out, word, is_closed)
     :doubled => add_doubled(edit out, word, mark)
   }
 
-  out.push(mark.byte)
+  if is_closed { out.push(mark.byte) }
   out.utf8() else never
 }
 
@@ -101,10 +114,15 @@ fn add_posix(edit out: List<u8>, word: [u8], mark: Mark) {
 }
 
 // Backslashes are doubled only where a quote follows them, and that includes the closing one.
-fn add_windows(edit out: List<u8>, word: [u8]) {
+fn add_windows(edit out: List<u8>, word: [u8], is_closed: Bool) {
   proved require is_open(out, [], 0, :windows, :double)
   proved require is_utf8(out + word)
-  claim spells(out + ['"'], word, :windows) and is_utf8(out)
+  claim is_utf8(out)
+  claim if is_closed {
+    spells(out + ['"'], word, :windows)
+  } else {
+    spells_so_far(out, word, :windows, :double)
+  }
 
   var backslashes: Size = 0
   for at, byte in word {
@@ -122,6 +140,8 @@ fn add_windows(edit out: List<u8>, word: [u8]) {
     out.push(byte)
     backslashes = if byte == '\\' { backslashes + 1 } else { 0 }
   }
+
+  if not is_closed { return }
 
   proof backslashes_are_held(out, backslashes)
   proof join_around_ascii(out, repeated_byte('\\', backslashes), [])

@@ -1,4 +1,4 @@
-import wordsplit { BadCursor, Candidate, Convention, tab }
+import wordsplit { BadCursor, Candidate, Convention, Span, tab }
 import ./lines { with_cursor }
 
 fn file(word: Str) -> Candidate { Candidate { word, kind: :final } }
@@ -110,4 +110,67 @@ test "inside a word, or after half an escape, Tab only reports the matches" {
 test "a new word doesn't join the one on a continued line" {
   expect tabbed("cp |\\\ny", [each(file("a"), folder("a"))]) == "cp a| \\\ny"
   expect tabbed("cp a\\\n|", [file("ab")]) == "cp a\\\nb |"
+}
+
+test "in a quote, the addition is escaped as that quote needs" {
+  expect tabbed("cat 'it|'", [file("it's")]) == `cat 'it'\''s' |`
+  expect tabbed("cat 'it|'", [file("it's")], :doubled) == "cat 'it''s' |"
+  expect tabbed(`cat "$a|`, [folder(`$a$ '"\`)]) == `cat "$a\$ '\"\\|`
+  expect tabbed(`cat 'a\|`, [folder(`a\"\`)]) == `cat 'a\"\|`
+  expect tabbed(`cat "a|"`, [folder(`a'"`)], :doubled) == `cat "a'""|"`
+  expect tabbed(`cat "a|"`, [folder(`a\"`)], :windows) == `cat "a\\\"|"`
+}
+
+test "a quote stays open or closed, with the cursor in it, until the word is done" {
+  convention = each(Convention.all)
+  cafes = [file("my café"), file("notes"), file("my cafè"), file("my café")]
+  expect tabbed(each(`cp "my|`, `cp "my caf|`), cafes, convention) == `cp "my caf|`
+  expect tabbed("cd 'my|' x", [folder("my dir/")]) == "cd 'my dir/|' x"
+}
+
+test "a done word's quote is closed, by the mark at the cursor if there is one" {
+  convention = each(Convention.all)
+  drawn = each(`x"|`, `x"|"`, `x"a|`, `x"a|"`)
+  expect tabbed(drawn, [file("xa")], convention) == `x"a" |`
+  expect tabbed(drawn + " b", [file("xa")], convention) == `x"a"| b`
+  expect tabbed(each(`"|`, `"|"`), [file("")], convention) == `"" |`
+}
+
+test "Windows backslashes before the cursor are doubled or halved as the word needs" {
+  expect tabbed(`dir "C:\|"`, [folder(`C:\my dir\`)], :windows) == `dir "C:\my dir\\"|`
+  expect tabbed(`cl /out="C:\my|`, [folder(`C:\my dir\`)], :windows) == `cl /out="C:\my dir\|`
+  expect tabbed(`dir "C:\my dir\\|"`, [file(`C:\my dir\a.txt`)], :windows)
+    == `dir "C:\my dir\a.txt" |`
+  expect tabbed(each(`"a\|`, `"a\|"`, `"a\\|"`), [file(`a\`)], :windows) == `"a\\" |`
+  expect tabbed(`"a\|`, [folder(`a\"`)], :windows) == `"a\\\"|`
+  expect tabbed(`"\\|`, [folder(`\\host`)], :windows) == `"\\host|`
+}
+
+test "with nothing to add, the cursor stays before a Windows mark" {
+  drawn = each(`"a\|"`, `"a\\|"`)
+  expect tabbed(drawn, [folder(`a\`)], :windows) == drawn
+}
+
+test "a quoted blank ends the word in a line with an unclosed quote" {
+  expect tabbed(`cp "my fi| "other file"`, [file("my file")]) == `cp "my file"| "other file"`
+  expect tabbed(`cp "my| x`, [folder("my dir/")]) == `cp "my dir/| x`
+  expect tabbed(`cp "my| old" "x`, [file("my file")]) == `cp "my file"| old" "x`
+  expect tabbed(`cd "C:\|" /q`, [folder(`C:\a`)], :windows) == `cd "C:\a|" /q`
+}
+
+test "elsewhere in a quote, Tab only reports the matches" {
+  drawn = each(`cp "my fi| "other`, `"m|y"`, `"m|y`, `"m|"y`, `"my\|`, `"my| a" b\`, `my|" a`)
+  expect matches(drawn, [file("my file")]) == [file("my file")]
+  expect tabbed(drawn, [file("my file")]) == drawn
+  expect tabbed(`"a\|" b"`, [file(`a\b`)], :windows) == `"a\|" b"`
+  expect tabbed(`"a|"" b`, [file("ab")], :doubled) == `"a|"" b`
+}
+
+test "the edit is what was added, and any closing mark that the cursor passed" {
+  added = tab("cd 'my' x", 6, :posix, [folder("my dir/")]).completion
+  expect (added.replaced, added.inserted) == (Span { start: 6, end: 6 }, " dir/")
+  closed = tab("cd 'my'", 6, :posix, [file("my dir")]).completion
+  expect (closed.replaced, closed.inserted) == (Span { start: 6, end: 7 }, " dir' ")
+  same = tab("cd my x", 4, :posix, [file("my dir")]).completion
+  expect (same.replaced, same.inserted) == (Span { start: 4, end: 4 }, "")
 }
