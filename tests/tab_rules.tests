@@ -1,0 +1,167 @@
+// Tries the rules for Tab on many lines, and judges each by how the new line splits.
+
+import wordsplit { Candidate, Completion, Convention, Kind, locate, parse_partial, tab }
+import ./lines { Key, cursors, short_texts, typed }
+
+fn plain_matches(begun: Str, candidates: [Candidate]) -> List<Candidate> {
+  var matches = List<Candidate>()
+  for given in candidates {
+    continuing = Candidate { word: given.word, kind: :continuing }
+    if given.word.starts_with(begun) {
+      matches.push_unique(if candidates.has(continuing) { continuing } else { given })
+    }
+  }
+
+  matches
+}
+
+// Returns the matches, and the word that they extend the prefix to.
+fn plain_find(prefix: Str, candidates: [Candidate]) -> (List<Candidate>, Text) {
+  is_whole = not plain_matches(prefix, candidates).is_empty()
+  kept = if not is_whole and prefix.find('=') is some(at) { at + 1 } else { 0 }
+  matches = plain_matches(prefix[kept..], candidates)
+  first = matches.first() else return ([], prefix)
+  var longest = 0
+  for size in cursors(first.word) {
+    if matches.all(other => other.word.starts_with(first.word[..size])) { longest = size }
+  }
+
+  (matches, prefix[..kept] + first.word[..longest])
+}
+
+// Outside single quotes, one more backslash only adds to the word if it finishes an escape.
+fn is_after_half_escape(before: Str) -> Bool {
+  here = locate(before, before.size, :posix)
+  here.quote?.mark != :single
+    and locate(before + `\`, before.size + 1, :posix).prefix != here.prefix
+}
+
+fn is_place_to_edit(line: Str, cursor: Int, convention: Convention) -> Bool {
+  if convention is :posix and is_after_half_escape(line[..cursor]) { return false }
+
+  here = locate(line, cursor, convention)
+  word = here.word else return true
+  tail = line[cursor..word.span.end]
+  open = here.quote else return tail.is_empty()
+  rest = tail.trim_prefix(line[open.at..open.at + 1])
+  next = rest.char_list().first() else return true
+  parse_partial("{next}", convention).words.is_empty()
+    and parse_partial(line, convention).incomplete is some(:quote(_))
+}
+
+// What's added after a done word, which is a space if nothing but its closing mark is left.
+fn final_space(line: Str, cursor: Int, convention: Convention) -> Text {
+  mark = locate(line, cursor, convention).quote?.mark.byte
+  if cursor == line.size or (cursor == line.size - 1 and line[cursor] == mark) { " " } else { "" }
+}
+
+fn expect_takes_nothing(
+  line: Str,
+  cursor: Int,
+  convention: Convention,
+  now: Completion,
+  is_done: Bool,
+) {
+  here = locate(line, cursor, convention)
+  kept = if convention is :posix { cursor } else { here.word?.span.start else cursor }
+  space: Text = if is_done { final_space(line, cursor, convention) } else { "" }
+  expect now.line.starts_with(line[..kept]) and now.line[kept..].ends_with(line[cursor..] + space)
+
+  was = wordsplit.split(line, convention) catch _ { return }
+  words = wordsplit.split(now.line, convention)
+  expect words[..here.index] == was[..here.index]
+  expect words[here.index].starts_with(here.word?.text else "")
+  expect words[here.index + 1..] == was[here.index + Int(here.word is not none)..]
+}
+
+fn expect_done(line: Str, cursor: Int, convention: Convention, now: Completion, word: Str) {
+  here = locate(line, cursor, convention)
+  written = parse_partial(now.line, convention).words[here.index]
+  expect written.text == word
+  expect now.line[written.span.end..now.cursor] == final_space(line, cursor, convention)
+  expect parse_partial(now.line[..now.cursor], convention).incomplete is none
+}
+
+fn expect_not_done(line: Str, cursor: Int, convention: Convention, now: Completion, word: Str) {
+  here = locate(line, cursor, convention)
+  there = locate(now.line, now.cursor, convention)
+  expect there.index == here.index and there.prefix == word
+
+  passes_mark = convention is :windows and word.ends_with(`\`) and line.get(cursor) == '"'
+  expect there.quote?.mark == if passes_mark { none } else { here.quote?.mark }
+  if here.word is not none {
+    expect now.line[now.cursor..] == line[cursor + Int(passes_mark)..]
+  }
+}
+
+fn expect_rules(line: Str, cursor: Int, convention: Convention, candidates: [Candidate]) {
+  prefix = locate(line, cursor, convention).prefix
+  (matches, word) = plain_find(prefix, candidates)
+  is_done = matches.map(only => only.kind) == [:final]
+  first = tab(line, cursor, convention, candidates)
+  now = first.completion
+  expect first.matches == matches
+  expect now.line == "{line[..now.replaced.start]}{now.inserted}{line[now.replaced.end..]}"
+  if not is_place_to_edit(line, cursor, convention) or (word == prefix and not is_done) {
+    expect now.line == line and now.cursor == cursor
+    return
+  }
+
+  expect_takes_nothing(line, cursor, convention, now, is_done)
+  if is_done { return expect_done(line, cursor, convention, now, word) }
+
+  expect_not_done(line, cursor, convention, now, word)
+  second = tab(now.line, now.cursor, convention, candidates)
+  expect second.matches == matches
+  expect second.completion.line == now.line and second.completion.cursor == now.cursor
+}
+
+// Each candidate is the cursor's prefix and then one of `endings`.
+fn expect_rules_throughout(line: Str, convention: Convention, endings: [Candidate]) {
+  for cursor in cursors(line) {
+    prefix = locate(line, cursor, convention).prefix
+    candidates = endings.map(ending => Candidate { ..ending, word: prefix + ending.word })
+    expect_rules(line, cursor, convention, candidates)
+  }
+}
+
+test "the rules hold at each cursor of every short line" {
+  convention = each(Convention.all)
+  ending = Candidate { word: each("b", "", `"é '\`), kind: each(Kind.all) }
+  for line in short_texts(4) { expect_rules_throughout(line, convention, [ending]) }
+}
+
+test "they hold for every short addition, in each kind of quote" {
+  convention = each(Convention.all)
+  kind = each(Kind.all)
+  line = each("a", "'a' b", `"a\\"`, `"a\" b`)
+  for word in short_texts(4) {
+    expect_rules_throughout(line, convention, [Candidate { word, kind }])
+  }
+}
+
+test "they hold for generated lines and additions" (
+  convention: Convention,
+  line: List<Key>,
+  shared: List<Key>,
+  endings: List<(Key?, Kind)>,
+) {
+  candidates =
+    endings.map(((key, kind)) => Candidate { word: typed(shared) + (key?.typed else ""), kind })
+  expect_rules_throughout(typed(line), convention, candidates)
+  expect_rules_throughout(typed(line), convention, candidates.first_items(1))
+}
+
+test "they hold for every three candidates that are easy to confuse" {
+  convention = each(Convention.all)
+  line = each("", "a", "a=", "a=é", "a==", `"=`)
+  words: List<Text> = ["", "a", "é", "è", "=é", "a=é", "a=è"]
+  all = words.flat_map(word => Kind.all.map(kind => Candidate { word, kind }))
+  for first in all {
+    for second in all {
+      for third in all {
+        expect_rules(line, line.size, convention, [first, second, third])
+      }
+    }
+  }
+}
