@@ -1,7 +1,7 @@
 // Runs lines of several megabytes through each call. Work that grew with the square of a line's
 // size would never finish.
 
-import wordsplit { Convention }
+import wordsplit { Candidate, Convention }
 
 const count = 1_000_000
 
@@ -25,6 +25,20 @@ fn halves_a_long_run() -> Bool {
   wordsplit.locate(run + run + `"`, 2 * count, :windows).prefix == run
 }
 
+// Each word is given twice, and only matches what follows the =.
+fn tabs_among_many(convention: Convention) -> Bool {
+  candidates = List.filled_by(count, n => Candidate { word: "my file {n / 2}" })
+  pressed = wordsplit.tab(`--to="my`, 8, convention, candidates)
+  pressed.matches.size == count / 2 and pressed.completion.line == `--to="my file `
+}
+
+fn tabs_in_a_long_line(opening: Str, convention: Convention) -> Bool {
+  line = "a ".repeat(count) + opening + `\`.repeat(count)
+  word = wordsplit.locate(line, line.size, convention).prefix + `"' \`.repeat(count)
+  pressed = wordsplit.tab(line, line.size, convention, [Candidate { word }])
+  wordsplit.split(pressed.completion.line, convention)[count] == word
+}
+
 fn main() -> u8 {
   backslashes = `\`.repeat(count) + `"` + `\`.repeat(count)
   quotes = `'"`.repeat(count)
@@ -37,6 +51,16 @@ fn main() -> u8 {
 
     if not (keeps_a_long_rest(`"a b"`, convention) and keeps_a_long_rest(`a="b c"`, convention)) {
       Log.line("a completion lost the rest of a large line under {convention.name}")
+      return 1
+    }
+
+    if not tabs_among_many(convention) {
+      Log.line("Tab went wrong with many candidates under {convention.name}")
+      return 1
+    }
+
+    if not (tabs_in_a_long_line("", convention) and tabs_in_a_long_line(`"`, convention)) {
+      Log.line("Tab went wrong in a large line under {convention.name}")
       return 1
     }
   }
