@@ -1,8 +1,13 @@
 // A task runner's two jobs: turning a stored command into arguments, and completing a file's name.
 
-import wordsplit
+import wordsplit { Candidate }
 
-const files: List<Text> = ["notes.txt", "my report.pdf", "my résumé.pdf"]
+const files: List<Candidate> = [
+  Candidate { word: "notes (old).txt" },
+  Candidate { word: "my report.pdf" },
+  Candidate { word: "my résumé.pdf" },
+  Candidate { word: "~/Shared files/", kind: :continuing },
+]
 
 fn show_words(line: Str, convention: wordsplit.Convention) {
   Console.print(line)
@@ -16,13 +21,16 @@ fn show_words(line: Str, convention: wordsplit.Convention) {
   }
 }
 
-fn show_completions(line: Str, cursor: Int) {
+fn show_tab(line: Str, cursor: Int) {
   Console.print("{line[..cursor]}<Tab>{line[cursor..]}")
-  here = wordsplit.locate(line, cursor, :posix)
-  for file in files {
-    if file.starts_with(here.prefix) {
-      Console.print("  {wordsplit.complete(line, cursor, file, :posix).line}")
-    }
+  pressed = wordsplit.tab(line, cursor, :posix, files)
+  now = pressed.completion
+  Console.print("  {now.line[..now.cursor]}|{now.line[now.cursor..]}")
+  if pressed.matches.size < 2 { return }
+
+  // Tab doesn't choose among several matches, so an editor would offer a menu.
+  for each in pressed.matches {
+    Console.print("  or choose: {wordsplit.complete(line, cursor, each.word, :posix).line}")
   }
 }
 
@@ -30,7 +38,9 @@ fn main() {
   show_words(`git commit -m "it's done" --author=A\ B ''`, :posix)
   show_words(`copy "C:\my dir\\" \\host\share`, :windows)
   show_words(`echo 'unfinished`, :posix)
-  show_completions(`cp "my r backup/`, 8)
+  show_tab("cat no", 6)
+  show_tab("cd ~/Sh", 7)
+  show_tab(`cp "my backup/`, 6)
   for convention in wordsplit.Convention.all {
     Console.print("{convention.name}: {wordsplit.join(["say", "", `it's "C:\"`], convention)}")
   }

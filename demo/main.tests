@@ -18,9 +18,14 @@ test "the demo prints its words, completions and joined lines" {
     `  bytes 19..31: [\\host\share]`,
     `echo 'unfinished`,
     `  incomplete: the single quote at byte 5 isn't closed`,
-    `cp "my r<Tab> backup/`,
-    `  cp "my report.pdf" backup/`,
-    `  cp "my résumé.pdf" backup/`,
+    `cat no<Tab>`,
+    `  cat notes\ \(old\).txt |`,
+    `cd ~/Sh<Tab>`,
+    `  cd ~/Shared\ files/|`,
+    `cp "my<Tab> backup/`,
+    `  cp "my r| backup/`,
+    `  or choose: cp "my report.pdf" backup/`,
+    `  or choose: cp "my résumé.pdf" backup/`,
     `posix: say '' 'it'\''s "C:\"'`,
     `windows: say "" "it's \"C:\\\""`,
     `doubled: say "" "it's ""C:\"""`,
