@@ -26,12 +26,21 @@ pub fn find(prefix: Str, candidates: [Candidate]) -> Found {
 
 fn find_beginning(typed: Str, candidates: [Candidate]) -> Found {
   matches = without_repeats(candidates.filter(candidate => candidate.word.starts_with(typed)))
-  addition = if matches.is_empty() { "" } else { shared_beginning(matches)[typed.size..] }
-  Found { matches, addition }
+  if matches.is_empty() { return Found { matches, addition: "" } }
+
+  shared = shared_beginning(matches)
+  prove all_begin_with(matches, typed)
+  prove typed.bytes.is_prefix_of(shared.bytes)
+  proof utf8_match(shared, typed, 0)
+  Found { matches, addition: shared[typed.size..] }
 }
 
 // Each word stays where it was first given, and is continuing if it ever is.
 fn without_repeats(candidates: [Candidate]) -> List<Candidate> {
+  claim every kept in result {
+    any given in candidates { given.word == kept.word }
+  }
+
   var kinds = Map<Text, Kind>()
   for candidate in candidates {
     if candidate.kind is :continuing or not kinds.has(candidate.word) {
@@ -42,10 +51,44 @@ fn without_repeats(candidates: [Candidate]) -> List<Candidate> {
   kinds.map((word, kind) => Candidate { word, kind })
 }
 
+// The longest beginning, in whole characters. `Str.common_prefix` doesn't claim to find the
+// longest, so this compares bytes, and then steps back to the start of a character.
 fn shared_beginning(matches: [Candidate]) -> Str {
   proved require not matches.is_empty()
+  claim all_begin_with(matches, result)
+  claim every text: Str {
+    if all_begin_with(matches, text) { text.size <= result.size }
+  }
 
-  var shared: Str = matches[0].word
-  for each in matches { shared = shared.common_prefix(each.word) }
-  shared
+  first: Str = matches[0].word
+  var size = first.size
+  for at, each in matches {
+    invariant size <= first.size and all_begin_with(matches[..at], first.bytes[..size])
+    invariant every text: Str {
+      if all_begin_with(matches, text) { text.size <= size }
+    }
+
+    size = first.bytes[..size].common_prefix(each.word).size
+  }
+
+  prove every text: Str {
+    if first.starts_with(text) { first.is_boundary(text.size) }
+  } by {
+    utf8_match(first, text, 0)
+  }
+
+  while not first.is_boundary(size) {
+    invariant size <= first.size and all_begin_with(matches, first.bytes[..size])
+    invariant every text: Str {
+      if all_begin_with(matches, text) { text.size <= size }
+    }
+
+    size -= 1
+  }
+
+  first[..size]
+}
+
+spec fn all_begin_with(matches: [Candidate], text: [u8]) -> Bool {
+  every each in matches { text.is_prefix_of(each.word.bytes) }
 }

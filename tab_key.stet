@@ -15,6 +15,9 @@ pub data Tab {
 
 pub fn press(line: Str, cursor: Int, convention: Convention, candidates: [Candidate]) -> Tab
     fails BadCursor {
+  claim succeeds == editor.is_cursor(line, cursor)
+  claim if succeeds { editor.is_edit_of(result.completion, line) }
+
   here = editor.locate(line, cursor, convention)
   found = matching.find(here.prefix, candidates)
   has_work = found.is_done() or not found.addition.is_empty()
@@ -41,6 +44,8 @@ pub fn press(line: Str, cursor: Int, convention: Convention, candidates: [Candid
 
 // Tab edits between words and at the end of one, which includes just inside its closing mark.
 fn can_edit(line: Str, cursor: Size, here: Location, convention: Convention) -> Bool {
+  proved require editor.is_cursor(line, cursor)
+
   // Half an escape would take the first character that was added.
   has_escapes = convention is :posix and here.quote?.mark != :single
   if has_escapes and editor.final_backslashes(line[..cursor]) % 2 == 1 { return false }
@@ -63,6 +68,8 @@ fn add_in_quote(
   found: Found,
   convention: Convention,
 ) -> Completion {
+  proved require editor.is_cursor(line, cursor) and conventions.has_mark(convention, mark)
+
   is_at_mark = line.get(cursor) == mark.byte
 
   // What Windows backslashes mean depends on what follows them, so the prefix's are written again.
@@ -79,6 +86,8 @@ fn add_in_quote(
 
 // Adds to a POSIX word outside any quote, or begins one.
 fn add_escaped(line: Str, cursor: Size, here: Location, addition: Str) -> Completion {
+  proved require editor.is_cursor(line, cursor)
+
   is_empty_word = here.word is none and addition.is_empty()
   written: Text = if is_empty_word { "''" } else { writer.escape_after(here.prefix, addition) }
 
@@ -89,6 +98,8 @@ fn add_escaped(line: Str, cursor: Size, here: Location, addition: Str) -> Comple
 
 // Replaces the bytes from `start` to `end`, and leaves the cursor between `written` and `gap`.
 fn edited(line: Str, start: Size, end: Size, written: Str, gap: Str = "") -> Completion {
+  proved require start <= end and editor.is_cursor(line, start) and editor.is_cursor(line, end)
+
   Completion {
     line: "{line[..start]}{written}{gap}{line[end..]}",
     cursor: start + written.size,

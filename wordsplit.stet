@@ -175,5 +175,8 @@ pub fn complete(line: Str, cursor: Int, word: Str, convention: Convention) -> Co
 // says where it edits, and how it writes.
 pub fn tab(line: Str, cursor: Int, convention: Convention, candidates: [Candidate]) -> Tab
     fails BadCursor {
+  claim succeeds == editor.is_cursor(line, cursor)
+  claim if succeeds { editor.is_edit_of(result.completion, line) }
+
   tab_key.press(line, cursor, convention, candidates)
 }

@@ -60,7 +60,15 @@ fn is_plain_in_shell(byte: u8, is_option: Bool) -> Bool {
 pub fn escape_after(prefix: Str, text: Str) -> Text {
   is_option = (prefix.get(0) else text.get(0)) == '-'
   var out = List<u8>()
-  for byte in text.bytes {
+  for at, byte in text.bytes {
+    invariant is_utf8(out + text.bytes[at..])
+
+    proof if byte < 128 {
+      cut_before_ascii(out, text.bytes[at..])
+      join_around_ascii(out, "'\n'", text.bytes[at + 1..])
+      join_around_ascii(out, ['\\'], text.bytes[at..])
+    }
+
     if byte == '\n' {
       out.extend("'\n'")  // A backslash would join the lines.
     } else {
@@ -75,6 +83,7 @@ pub fn escape_after(prefix: Str, text: Str) -> Text {
 // Writes a word between two of `mark`, or after one if the quote is to be left open.
 pub fn quote_with(word: Str, convention: Convention, mark: Mark, is_closed: Bool = true) -> Text {
   proved require conventions.has_mark(convention, mark)
+  claim result.get(0) == mark.byte
   claim if is_closed {
     spells(result, word, convention)
   } else {
