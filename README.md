@@ -16,7 +16,15 @@ expect wordsplit.split(`echo 'hi`, :posix) fails :quote(wordsplit.OpenQuote { ma
 expect wordsplit.parse(`ls a"b c"`, :posix)[1].span == wordsplit.Span { start: 3, end: 9 }
 expect wordsplit.parse(`ls a"b c"`, :posix)[1].sources == [3, 5, 6, 7]
 
-// The user has typed `cp "my f` and pressed Tab.
+// The user has typed `cp "my f` and pressed Tab, which adds what the matches share.
+const files: List<wordsplit.Candidate> = [
+  wordsplit.Candidate { word: "my file $1" },
+  wordsplit.Candidate { word: "my files/", kind: :continuing },
+]
+
+expect wordsplit.tab(`cp "my f`, 8, :posix, files).completion.line == `cp "my file`
+
+// Or the editor finds its own matches, and puts the chosen one in place of the word.
 expect wordsplit.locate(`cp "my f`, 8, :posix).prefix == "my f"
 expect wordsplit.complete(`cp "my f`, 8, "my file $1", :posix).line == `cp "my file \$1"`
 ```
@@ -31,6 +39,7 @@ demo/main.stet is a whole program to start from.
 | `quote(word, convention)`, `join(words, convention)` | Text that splits back into the word or words. |
 | `locate(line, cursor, convention)` | The `index` of the cursor's word, the `word`, its `prefix` before the cursor, and the open `quote`. |
 | `complete(line, cursor, word, convention)` | The new `line` and `cursor` with `word` in place of the cursor's word, and the same change as `replaced` and `inserted`. |
+| `tab(line, cursor, convention, candidates)` | The `matches`, and a `completion` like the one above that only adds to what was typed. |
 
 The `prefix` is what the word would be if the line ended at the cursor, with one exception. Under `:windows`, if the cursor is right before a `"` and right after a run of backslashes of even length, the prefix has half of that run. So just inside the closing mark of `"C:\my dir\\"`, it's `C:\my dir\`.
 
@@ -48,6 +57,27 @@ This isn't a shell. `$`, `*`, `#`, `;` and `|` are ordinary characters, so the w
 Two limits matter if the line goes on to a real shell or to Windows:
 - `join` leaves a shell's keywords bare. `join(["done", "x"], :posix)` is `done x`, which splits back, but is a syntax error in `sh`.
 - Under `:windows`, a program's name is read like any other word, though the C runtime has no escapes there. So `"C:\dir\"p.exe a` is incomplete. That only matters for a name that has a quote in it, or a backslash before its closing quote.
+
+## Tab
+A `Candidate` is an unquoted `word`, whose `kind` is `:final`, like a file, or `:continuing`, like a folder. The matches are those that begin with the cursor's prefix, byte for byte, in the order given, each once. One that's given both ways is continuing. If none matches and the prefix has an `=`, they're matched against what follows its first `=`.
+
+Tab extends the word to the longest beginning that all the matches share, in whole characters. The word is *done* if there's just one match and it's final. Then its quote is closed, and at the end of the line a space is added. Otherwise the quote stays as it was, with the cursor in it. But under `:windows`, the cursor goes past a closing mark that now follows a backslash.
+
+Here `|` is the cursor, and the candidates that end in `/` or `\` are continuing.
+
+| Convention | Before | Candidates | After |
+|-|-|-|-|
+| `:posix` | `cd ~/Doc\|` | `~/Documents/`, `~/Downloads/` | `cd ~/Documents/\|` |
+| `:posix` | `cp "my\|` | `my café`, `my cafè` | `cp "my caf\|` |
+| `:posix` | `cat 'it\|'` | `it's` | `cat 'it'\''s' \|` |
+| `:posix` | `tar --file=ba\|` | `backup 1.tar` | `tar --file=backup\ 1.tar \|` |
+| `:windows` | `dir C:\Pro\| /s` | `C:\Program Files\` | `dir "C:\Program Files\\"\| /s` |
+
+The addition goes at the cursor, escaped as its place needs. There are two exceptions. Windows backslashes right before the cursor are doubled or halved as the word needs. And outside a quote, `:windows` and `:doubled` have no escapes for a blank, so there the word is written afresh, as `complete` writes it.
+
+Tab has two limits:
+- **It won't edit inside a word.** It edits between words and at the end of one, which includes just inside its closing mark. In a line with an unclosed quote, a quoted blank right after the cursor, or right after that mark, counts as the end too. Anywhere else, as in `cp m|y x`, or right after half a POSIX escape, as in `cp my\|`, it only reports the matches. That includes `cp "my fi| "other`, whose marks have paired up by accident.
+- **A shell still expands a `$` or `~` that the user typed.** Tab escapes only what it adds. So `cat $H|` with the file `$HOME` gives `cat $HOME |`, which a shell won't read as that file's name. Use `complete` where the whole word has to be literal.
 
 ## Completing in a line with an unclosed quote
 A line can't say which of its quotes is the stray one. A quote out of place is easy to see and mend, but lost text isn't, so in a line that has an unclosed quote anywhere, `complete` follows one rule:
@@ -84,10 +114,12 @@ For every input, under each convention. The claims are in wordsplit.stet and pro
 - **A completion.** The new line has the same earlier words and then exactly the chosen one, with the cursor at its end and outside any quote. `replaced` and `inserted` give that same line. The text before the word stays as it was typed. A finished line stays finished.
 - **The words after a completion,** as splitting finds them, are unchanged in a line with no unclosed quote, and wherever the rule above replaces the whole word. Anywhere else, a completion deletes nothing after the cursor but the mark of the cursor's quote, if that's right at it. What's kept is read as it would be on its own.
 - **A line with an unclosed quote.** A completion never deletes a blank that's after the cursor, or anything beyond that blank. If the cursor is in a quote and a blank comes next, the later words are those of the rest of the line, and no quote is left open unless that rest has its own.
+- **Tab** fails only for a bad cursor, and always for one. Its `replaced` and `inserted` give its new line.
 - No call panics.
 
 ## What's only tested
 - That the grammar is the conventions that people know. `:posix` splitting is compared with Stet's shlex, and `:windows` is checked against Microsoft's documented examples, and not on Windows itself. All three are compared with a plain model on generated lines, and on every line of up to six characters drawn from a letter, a space, a line feed, a backslash and the two quotes.
 - Which byte the map names where several equal ones would do, as with halved backslashes and doubled marks. The same model checks that.
 - How a word is written: when it's left bare, which quote a completion uses, and when a space follows it. A real `sh` reads back what's joined and completed under `:posix`, with each ASCII character but NUL.
-- Lines of a million words. Each call takes time and memory in proportion to the line.
+- The rest of Tab. Its rules are tried at each cursor of every line of up to four characters, and on generated lines, against a plain model of the matches. A real `sh` reads back what it writes.
+- Lines of a million words, and a million candidates. Each call takes time and memory in proportion to the line and the candidates.

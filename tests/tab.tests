@@ -52,6 +52,11 @@ test "outside a POSIX quote, what was typed stays, and the addition has backslas
   expect tabbed("cp a|", [file("a\nb\n")]) == "cp a'\n'b'\n' |"
 }
 
+test "only what's added is escaped, so a shell still expands a $ that was typed" {
+  expect tabbed("cat $H|", [file("$HOME")]) == "cat $HOME |"
+  expect tabbed("cat |", [file("$HOME")]) == `cat \$HOME |`
+}
+
 test "an = is left bare only in an option" {
   expect tabbed("tar --fi|", [folder("--file=")]) == "tar --file=|"
   expect tabbed("tar |", [folder("--file=")]) == "tar --file=|"
