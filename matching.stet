@@ -14,7 +14,16 @@ pub data Found {
 
 pub fn Found.is_done(self) -> Bool { @matches.size == 1 and @matches[0].kind is :final }
 
+// What the matches have to begin with.
+pub spec fn matched_part(prefix: [u8], candidates: [Candidate]) -> [u8] {
+  if any given in candidates { prefix.is_prefix_of(given.word.bytes) } { return prefix }
+  at = prefix.find('=') else return prefix
+  prefix[at + 1..]
+}
+
 pub fn find(prefix: Str, candidates: [Candidate]) -> Found {
+  claim result.is_for(matched_part(prefix, candidates), candidates)
+
   found = find_beginning(prefix, candidates)
   (_, value) = prefix.cut('=')
   if found.matches.is_empty() and value is some(typed) {
@@ -24,7 +33,35 @@ pub fn find(prefix: Str, candidates: [Candidate]) -> Found {
   }
 }
 
+// Whether `matches` has each candidate that begins with `typed`, once, and nothing else.
+pub spec fn are_matches(matches: [Candidate], typed: [u8], candidates: [Candidate]) -> Bool {
+  all_begin_with(matches, typed)
+    and are_distinct(matches)
+    and (every kept in matches { is_merged_from(kept, candidates) })
+    and every given in candidates {
+      if typed.is_prefix_of(given.word.bytes) { has_word(matches, given.word) }
+    }
+}
+
+// Whether `text` is the longest beginning that the matches share, in whole characters.
+pub spec fn is_shared_beginning(text: [u8], matches: [Candidate]) -> Bool {
+  all_begin_with(matches, text) and every other: Str {
+    if all_begin_with(matches, other) { other.size <= text.size }
+  }
+}
+
+pub spec fn Found.is_for(self, typed: [u8], candidates: [Candidate]) -> Bool {
+  are_matches(@matches, typed, candidates)
+    and if @matches.is_empty() {
+      @addition.is_empty()
+    } else {
+      is_shared_beginning(typed + @addition.bytes, @matches)
+    }
+}
+
 fn find_beginning(typed: Str, candidates: [Candidate]) -> Found {
+  claim result.is_for(typed, candidates)
+
   matches = without_repeats(candidates.filter(candidate => candidate.word.starts_with(typed)))
   if matches.is_empty() { return Found { matches, addition: "" } }
 
@@ -37,12 +74,18 @@ fn find_beginning(typed: Str, candidates: [Candidate]) -> Found {
 
 // Each word stays where it was first given, and is continuing if it ever is.
 fn without_repeats(candidates: [Candidate]) -> List<Candidate> {
-  claim every kept in result {
-    any given in candidates { given.word == kept.word }
-  }
+  claim are_distinct(result)
+  claim every kept in result { is_merged_from(kept, candidates) }
+  claim every given in candidates { has_word(result, given.word) }
 
   var kinds = Map<Text, Kind>()
-  for candidate in candidates {
+  for at, candidate in candidates {
+    invariant every word, kind in kinds {
+      is_merged_from(Candidate { word, kind }, candidates[..at])
+    }
+
+    invariant every given in candidates[..at] { kinds.has(given.word) }
+
     if candidate.kind is :continuing or not kinds.has(candidate.word) {
       kinds[candidate.word] = candidate.kind
     }
@@ -55,10 +98,7 @@ fn without_repeats(candidates: [Candidate]) -> List<Candidate> {
 // longest, so this compares bytes, and then steps back to the start of a character.
 fn shared_beginning(matches: [Candidate]) -> Str {
   proved require not matches.is_empty()
-  claim all_begin_with(matches, result)
-  claim every text: Str {
-    if all_begin_with(matches, text) { text.size <= result.size }
-  }
+  claim is_shared_beginning(result, matches)
 
   first: Str = matches[0].word
   var size = first.size
@@ -91,4 +131,21 @@ fn shared_beginning(matches: [Candidate]) -> Str {
 
 spec fn all_begin_with(matches: [Candidate], text: [u8]) -> Bool {
   every each in matches { text.is_prefix_of(each.word.bytes) }
+}
+
+spec fn has_word(candidates: [Candidate], word: [u8]) -> Bool {
+  any each in candidates { each.word.bytes == word }
+}
+
+spec fn are_distinct(matches: [Candidate]) -> Bool {
+  every i, later in matches {
+    every j in 0..i { matches[j].word != later.word }
+  }
+}
+
+// Whether the word was given, and is continuing just if it was ever given that way.
+spec fn is_merged_from(kept: Candidate, candidates: [Candidate]) -> Bool {
+  has_word(candidates, kept.word)
+    and (kept.kind is :continuing)
+      == any given in candidates { given.word == kept.word and given.kind is :continuing }
 }

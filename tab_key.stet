@@ -17,6 +17,10 @@ pub fn press(line: Str, cursor: Int, convention: Convention, candidates: [Candid
     fails BadCursor {
   claim succeeds == editor.is_cursor(line, cursor)
   claim if succeeds { editor.is_edit_of(result.completion, line) }
+  claim if succeeds {
+    result.matches
+      == matching.find(editor.locate(line, cursor, convention).prefix, candidates).matches
+  }
 
   here = editor.locate(line, cursor, convention)
   found = matching.find(here.prefix, candidates)

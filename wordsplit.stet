@@ -177,6 +177,13 @@ pub fn tab(line: Str, cursor: Int, convention: Convention, candidates: [Candidat
     fails BadCursor {
   claim succeeds == editor.is_cursor(line, cursor)
   claim if succeeds { editor.is_edit_of(result.completion, line) }
+  claim if succeeds {
+    matching.are_matches(
+      result.matches,
+      matching.matched_part(locate(line, cursor, convention).prefix, candidates),
+      candidates,
+    )
+  }
 
   tab_key.press(line, cursor, convention, candidates)
 }
