@@ -56,19 +56,26 @@ pub spec fn finds_word(here: Location, words: [Word], cursor: Int) -> Bool {
     }
 }
 
-// The index, the prefix and the quote are those at the end of the text before the cursor, except
-// that a Windows mark at the cursor halves an even run of backslashes.
+// The word at the end of the text before the cursor, except that a Windows mark at the cursor
+// halves an even run of backslashes.
+pub spec fn prefix_at(line: [u8], cursor: Int, convention: Convention) -> [u8] {
+  require 0 <= cursor <= line.size
+
+  end = meaning.reading(line[..cursor], convention)
+  if convention is :windows and line.get(cursor) == '"' and end.held % 2 == 0 {
+    end.word + repeated_byte('\\', end.held / 2)
+  } else {
+    meaning.words_of(end, convention).get(end.words.size) else []
+  }
+}
+
+// The index, the prefix and the quote are those at the end of the text before the cursor.
 pub spec fn finds_typed(here: Location, line: [u8], cursor: Int, convention: Convention) -> Bool {
   if not 0 <= cursor <= line.size { return false }
 
   typed = line[..cursor]
   end = meaning.reading(typed, convention)
-  prefix = if convention is :windows and line.get(cursor) == '"' and end.held % 2 == 0 {
-    end.word + repeated_byte('\\', end.held / 2)
-  } else {
-    meaning.words_of(end, convention).get(here.index) else []
-  }
-
+  prefix = prefix_at(line, cursor, convention)
   here.index == end.words.size and here.prefix.bytes == prefix and match here.quote {
     some(open) => {
       end.place == :quoted(open.mark) and open.at == positions.layout(typed, convention).opened_at

@@ -71,6 +71,21 @@ pub proof fn starts_afresh(first: [u8], rest: [u8], convention: Convention) {
   if rest.size > 0 { starts_afresh(first, rest[..rest.size - 1], convention) }
 }
 
+// Inside a word, what came before only matters for where it leaves the reader. `lead` is any text
+// that leaves it in the same place, with nothing in the word yet.
+pub proof fn word_goes_on(first: [u8], lead: [u8], rest: [u8], convention: Convention) {
+  spec before = reading(first, convention)
+  spec alone = reading(lead + rest, convention)
+
+  require reading(lead, convention) == Reading { ..before, word: [], words: [] }
+  require alone.words.is_empty()
+
+  claim reading(first + rest, convention)
+    == Reading { ..alone, word: before.word + alone.word, words: before.words }
+
+  if rest.size > 0 { word_goes_on(first, lead, rest[..rest.size - 1], convention) }
+}
+
 // Whether a line has these words and nothing of another, so that a new word could begin next.
 pub spec fn ends_between_words(line: [u8], so_far: [List<u8>], convention: Convention) -> Bool {
   reading(line, convention) == Reading { place: :between_words, held: 0, word: [], words: so_far }

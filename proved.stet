@@ -6,7 +6,8 @@ import ./meaning
 import ./positions
 import ./reader
 import ./wordsplit {
-  Convention, Incomplete, Location, Partial, complete, join, locate, parse_partial, split,
+  Candidate, Convention, Incomplete, Location, Partial, complete, join, locate, parse_partial,
+  split, tab,
 }
 
 pub proof fn joined_words_split_back(words: [Str], convention: Convention) {
@@ -200,6 +201,55 @@ pub proof fn later_words_survive_an_open_quote(
 
   claim reader.texts(now.words)[index..] == [word.bytes] + reader.texts(later.words)
   claim has_open_quote(now) == has_open_quote(later)
+
+  positions.later_text_only_adds(line, cursor, convention)
+}
+
+// Under :posix, the new line is the old one with text added at the cursor, and perhaps a space at
+// its end. The other conventions may also respell what's before the cursor in its word.
+pub proof fn tab_keeps_what_was_typed(
+  line: Str,
+  cursor: Int,
+  convention: Convention,
+  candidates: [Candidate],
+) {
+  claim if locate(line, cursor, convention) returns here
+      and tab(line, cursor, convention, candidates) returns pressed {
+    spec now = pressed.completion
+    spec kept = if convention is :posix { cursor } else { here.word?.span.start else cursor }
+    spec rest = line.bytes[cursor..]
+    line.bytes[..kept].is_prefix_of(now.line.bytes)
+      and (now.line.bytes[kept..].ends_with(rest) or now.line.bytes[kept..].ends_with(rest + [' ']))
+      and here.prefix.bytes.is_prefix_of(
+        meaning.words(now.line.bytes[..now.cursor], convention).get(here.index) else []
+      )
+  }
+}
+
+pub proof fn tab_only_grows_one_word_of_a_finished_line(
+  line: Str,
+  cursor: Int,
+  convention: Convention,
+  candidates: [Candidate],
+) {
+  require editor.is_cursor(line, cursor),
+    meaning.is_finished(meaning.reading(line, convention), convention)
+
+  spec was = meaning.words(line, convention)
+
+  claim if locate(line, cursor, convention) returns here
+      and tab(line, cursor, convention, candidates) returns pressed {
+    spec now = pressed.completion.line
+    spec words = meaning.words(now, convention)
+    meaning.is_finished(meaning.reading(now, convention), convention)
+      and (now == line
+        or here.index < words.size
+          and words
+            == was[..here.index]
+              + [words[here.index]]
+              + was[here.index + Int(here.word is not none)..]
+          and (here.word?.text.bytes else []).is_prefix_of(words[here.index]))
+  }
 
   positions.later_text_only_adds(line, cursor, convention)
 }

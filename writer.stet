@@ -27,6 +27,13 @@ spec fn is_open(written: [u8], text: [u8], held: Int, convention: Convention, ma
   reading(written, convention) == Reading { place: :quoted(mark), held, word: text, words: [] }
 }
 
+// Whether `written` adds `text` to a POSIX word outside any quote, whether or not that has begun.
+spec fn is_bare(written: [u8], text: [u8]) -> Bool {
+  end = Reading { place: :bare, held: 0, word: text, words: [] }
+  reading("''".bytes + written, :posix) == end
+    and if text.is_empty() { written.is_empty() } else { reading(written, :posix) == end }
+}
+
 // Writes a word as it is if that's safe, and otherwise in the convention's usual quotes.
 pub fn quote(word: Str, convention: Convention) -> Text {
   claim spells(result, word, convention)
@@ -58,10 +65,12 @@ fn is_plain_in_shell(byte: u8, is_option: Bool) -> Bool {
 
 // Writes more of a POSIX word that begins with `prefix`, for a place that's outside any quote.
 pub fn escape_after(prefix: Str, text: Str) -> Text {
+  claim is_bare(result, text)
+
   is_option = (prefix.get(0) else text.get(0)) == '-'
   var out = List<u8>()
   for at, byte in text.bytes {
-    invariant is_utf8(out + text.bytes[at..])
+    invariant is_bare(out, text.bytes[..at]) and is_utf8(out + text.bytes[at..])
 
     proof if byte < 128 {
       cut_before_ascii(out, text.bytes[at..])

@@ -31,7 +31,7 @@ proof fn index_is_typed(words: [Word], line: [u8], cursor: Int, convention: Conv
 }
 
 // The text before the cursor's word has just the earlier words, and the text after it the later.
-proof fn word_has_edges(
+pub proof fn word_has_edges(
   line: [u8],
   cursor: Int,
   index: Int,
@@ -60,7 +60,7 @@ proof fn word_has_edges(
 }
 
 // A cursor that touches no word is between two, unless it's just after a held backslash.
-proof fn gap_has_edges(line: [u8], cursor: Int, words: [Word], convention: Convention) {
+pub proof fn gap_has_edges(line: [u8], cursor: Int, words: [Word], convention: Convention) {
   require 0 <= cursor <= line.size, reader.spans(words) == positions.spans_of(line, convention)
   require every word in words { word.span.end < cursor or cursor < word.span.start }
 
@@ -86,11 +86,24 @@ proof fn gap_has_edges(line: [u8], cursor: Int, words: [Word], convention: Conve
 }
 
 // What's held at the end of a Windows line is all of the backslashes that end it.
-proof fn windows_holds_the_whole_run(line: [u8]) {
+pub proof fn windows_holds_the_whole_run(line: [u8]) {
   spec start = line.size - meaning.reading(line, :windows).held
 
   claim start >= 0 and line.get(start - 1) != '\\'
   claim every at in start..line.size { line[at] == '\\' }
 
   if line.size > 0 { windows_holds_the_whole_run(line[..line.size - 1]) }
+}
+
+// A space is enough to keep any text apart from a finished line.
+pub proof fn gap_separates(first: [u8], rest: [u8], convention: Convention) {
+  spec would_touch = rest.get(0) is some(byte) and not conventions.is_blank(convention, byte)
+  spec after = if would_touch { [' '] + rest } else { rest }
+
+  require meaning.is_finished(meaning.reading(first, convention), convention)
+
+  claim meaning.continues_with(first + after, meaning.words(first, convention), rest, convention)
+
+  meaning.blank_separates(first, after, convention)
+  meaning.starts_afresh([' '], rest, convention)
 }
