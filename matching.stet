@@ -1,5 +1,7 @@
 // Which candidates a prefix matches, and how much they let Tab add to it.
 
+part proofs/matching
+
 // A final candidate is a whole word, like a file. A continuing one may go on, like a folder.
 pub type Kind = final | continuing
 
@@ -33,10 +35,11 @@ pub fn find(prefix: Str, candidates: [Candidate]) -> Found {
   }
 }
 
-// Whether `matches` has each candidate that begins with `typed`, once, and nothing else.
+// Whether `matches` has each candidate that begins with `typed`, once, in order, and nothing else.
 pub spec fn are_matches(matches: [Candidate], typed: [u8], candidates: [Candidate]) -> Bool {
   all_begin_with(matches, typed)
     and are_distinct(matches)
+    and matches.map(kept => kept.word.bytes) == words_in_order(beginning_with(typed, candidates))
     and (every kept in matches { is_merged_from(kept, candidates) })
     and every given in candidates {
       if typed.is_prefix_of(given.word.bytes) { has_word(matches, given.word) }
@@ -74,7 +77,7 @@ fn find_beginning(typed: Str, candidates: [Candidate]) -> Found {
 
 // Each word stays where it was first given, and is continuing if it ever is.
 fn without_repeats(candidates: [Candidate]) -> List<Candidate> {
-  claim are_distinct(result)
+  claim are_distinct(result) and result.map(kept => kept.word.bytes) == words_in_order(candidates)
   claim every kept in result { is_merged_from(kept, candidates) }
   claim every given in candidates { has_word(result, given.word) }
 
@@ -84,6 +87,7 @@ fn without_repeats(candidates: [Candidate]) -> List<Candidate> {
       is_merged_from(Candidate { word, kind }, candidates[..at])
     }
 
+    invariant kinds.entry_list().map(entry => entry.key.bytes) == words_in_order(candidates[..at])
     invariant every given in candidates[..at] { kinds.has(given.word) }
 
     if candidate.kind is :continuing or not kinds.has(candidate.word) {
@@ -131,6 +135,17 @@ fn shared_beginning(matches: [Candidate]) -> Str {
 
 spec fn all_begin_with(matches: [Candidate], text: [u8]) -> Bool {
   every each in matches { text.is_prefix_of(each.word.bytes) }
+}
+
+spec fn beginning_with(typed: [u8], candidates: [Candidate]) -> [Candidate] {
+  candidates.filter(given => typed.is_prefix_of(given.word.bytes))
+}
+
+// Each word once, where it was first given.
+spec fn words_in_order(candidates: [Candidate]) -> [List<u8>] {
+  last = candidates.last() else return []
+  earlier = words_in_order(candidates[..candidates.size - 1])
+  if earlier.has(last.word.bytes) { earlier } else { earlier + [last.word.bytes] }
 }
 
 spec fn has_word(candidates: [Candidate], word: [u8]) -> Bool {

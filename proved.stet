@@ -2,6 +2,7 @@
 
 import ./editor
 import ./grammar { Scan }
+import ./matching
 import ./meaning
 import ./positions
 import ./reader
@@ -252,4 +253,39 @@ pub proof fn tab_only_grows_one_word_of_a_finished_line(
   }
 
   positions.later_text_only_adds(line, cursor, convention)
+}
+
+pub proof fn a_second_tab_changes_nothing(
+  line: Str,
+  cursor: Int,
+  convention: Convention,
+  candidates: [Candidate],
+) {
+  claim if tab(line, cursor, convention, candidates) returns first
+      and not (first.matches.size == 1 and first.matches[0].kind is :final)
+      and tab(
+        first.completion.line, first.completion.cursor, convention, candidates,
+      ) returns second {
+    second.matches == first.matches
+      and second.completion.line == first.completion.line
+      and second.completion.cursor == first.completion.cursor
+  }
+
+  if locate(line, cursor, convention) returns here
+      and tab(line, cursor, convention, candidates) returns first {
+    now = first.completion
+    if locate(now.line, now.cursor, convention) returns there {
+      if not (first.matches.size == 1 and first.matches[0].kind is :final)
+          and (now.line != line or now.cursor != cursor)
+          and tab(now.line, now.cursor, convention, candidates) returns _ {
+        matching.nothing_more_is_found(
+          here.prefix,
+          matching.find(here.prefix, candidates),
+          there.prefix,
+          matching.find(there.prefix, candidates),
+          candidates,
+        )
+      }
+    }
+  }
 }
