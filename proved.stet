@@ -6,6 +6,7 @@ import ./matching
 import ./meaning
 import ./positions
 import ./reader
+import ./tab_key
 import ./wordsplit {
   Candidate, Convention, Incomplete, Location, Partial, complete, join, locate, parse_partial,
   split, tab,
@@ -286,6 +287,55 @@ pub proof fn a_second_tab_changes_nothing(
           candidates,
         )
       }
+    }
+  }
+}
+
+// A Tab that never edited would keep the three laws above, so this says that it does its job.
+pub proof fn tab_writes_what_the_matches_share(
+  line: Str,
+  cursor: Int,
+  convention: Convention,
+  candidates: [Candidate],
+) {
+  claim if locate(line, cursor, convention) returns here
+      and tab(line, cursor, convention, candidates) returns pressed
+      and tab_key.is_at_end(here, line, cursor, convention)
+      and not pressed.matches.is_empty() {
+    spec now = pressed.completion
+    spec kept =
+      here.prefix.bytes[..here.prefix.size - matching.matched_part(here.prefix, candidates).size]
+    if pressed.matches.size == 1 and pressed.matches[0].kind is :final {
+      meaning.words(now.line, convention).get(here.index) == kept + pressed.matches[0].word.bytes
+        and meaning.is_finished(
+          meaning.reading(now.line.bytes[..now.cursor], convention),
+          convention,
+        )
+    } else {
+      spec word = editor.prefix_at(now.line, now.cursor, convention)
+      kept.is_prefix_of(word) and matching.is_shared_beginning(word[kept.size..], pressed.matches)
+    }
+  }
+
+  if locate(line, cursor, convention) returns here
+      and tab(line, cursor, convention, candidates) returns pressed
+      and tab_key.is_at_end(here, line, cursor, convention)
+      and not pressed.matches.is_empty() {
+    now = pressed.completion
+    found = matching.find(here.prefix, candidates)
+    typed = matching.matched_part(here.prefix, candidates)
+    kept = here.prefix.bytes[..here.prefix.size - typed.size]
+    prove here.prefix.bytes == kept + typed
+    prove matching.is_shared_beginning(typed + found.addition.bytes, pressed.matches)
+    if found.is_done() {
+      matching.is_no_longer(pressed.matches[0].word, typed + found.addition.bytes, pressed.matches)
+      prove typed + found.addition.bytes == pressed.matches[0].word.bytes
+      prove meaning.words(now.line, convention).get(here.index)
+        == here.prefix.bytes + found.addition.bytes
+    } else {
+      word = editor.prefix_at(now.line, now.cursor, convention)
+      prove word == here.prefix.bytes + found.addition.bytes
+      prove word[kept.size..] == typed + found.addition.bytes
     }
   }
 }

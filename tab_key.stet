@@ -50,6 +50,13 @@ spec fn is_blank_or_end(line: [u8], at: Int, convention: Convention) -> Bool {
   at == line.size or 0 <= at < line.size and conventions.is_blank(convention, line[at])
 }
 
+// Whether the cursor is between words or at the end of one, and not after half an escape.
+pub spec fn is_at_end(here: Location, line: [u8], cursor: Int, convention: Convention) -> Bool {
+  0 <= cursor <= line.size
+    and (convention is not :posix or reading(line[..cursor], convention).held == 0)
+    and if here.word is some(word) { word.span.end == editor.past_mark(line, cursor, here.quote) }
+}
+
 // What's known of a place where Tab edits.
 spec fn is_edge(here: Location, line: [u8], cursor: Int, convention: Convention) -> Bool {
   if not 0 <= cursor <= line.size { return false }
@@ -103,17 +110,15 @@ pub fn press(line: Str, cursor: Int, convention: Convention, candidates: [Candid
     fails BadCursor {
   claim succeeds == editor.is_cursor(line, cursor)
   claim if succeeds { editor.is_edit_of(result.completion, line) }
-  claim if editor.locate(line, cursor, convention) returns here {
+  claim if succeeds and editor.locate(line, cursor, convention) returns here {
     spec found = matching.find(here.prefix, candidates)
-    succeeds
-      and result.matches == found.matches
-      and if (found.is_done() or not found.addition.is_empty())
-          and can_edit(line, cursor, here, convention) {
-            is_edge(here, line, cursor, convention)
-              and is_extended(result.completion, line, cursor, here, found, convention)
-          } else {
-            result.completion == edited(line, cursor, cursor, "")
-          }
+    spec is_wanted = found.is_done() or not found.addition.is_empty()
+    spec extends = is_wanted
+      and is_edge(here, line, cursor, convention)
+      and is_extended(result.completion, line, cursor, here, found, convention)
+    spec stays = not (is_wanted and is_at_end(here, line, cursor, convention))
+      and result.completion == edited(line, cursor, cursor, "")
+    result.matches == found.matches and (extends or stays)
   }
 
   here = editor.locate(line, cursor, convention)
@@ -176,6 +181,7 @@ fn extend_word(
 fn can_edit(line: Str, cursor: Size, here: Location, convention: Convention) -> Bool {
   proved require editor.is_cursor(line, cursor) and is_location(here, line, cursor, convention)
   claim if result { is_edge(here, line, cursor, convention) }
+  claim if is_at_end(here, line, cursor, convention) { result }
 
   proof posix_holds_an_odd_run(line.bytes[..cursor], editor.final_backslashes(line[..cursor]))
 

@@ -50,7 +50,7 @@ pub proof fn nothing_more_is_found(
   }
 }
 
-proof fn is_no_longer(other: Str, text: [u8], matches: [Candidate]) {
+pub proof fn is_no_longer(other: Str, text: [u8], matches: [Candidate]) {
   require is_shared_beginning(text, matches), all_begin_with(matches, other)
   claim other.size <= text.size
 }
