@@ -106,30 +106,8 @@ fn shared_beginning(matches: [Candidate]) -> Str {
 
   first: Str = matches[0].word
   var size = first.size
-  for at, each in matches {
-    invariant size <= first.size and all_begin_with(matches[..at], first.bytes[..size])
-    invariant every text: Str {
-      if all_begin_with(matches, text) { text.size <= size }
-    }
-
-    size = first.bytes[..size].common_prefix(each.word).size
-  }
-
-  prove every text: Str {
-    if first.starts_with(text) { first.is_boundary(text.size) }
-  } by {
-    utf8_match(first, text, 0)
-  }
-
-  while not first.is_boundary(size) {
-    invariant size <= first.size and all_begin_with(matches, first.bytes[..size])
-    invariant every text: Str {
-      if all_begin_with(matches, text) { text.size <= size }
-    }
-
-    size -= 1
-  }
-
+  for each in matches { size = first.bytes[..size].common_prefix(each.word).size }
+  while not first.is_boundary(size) { size -= 1 }
   first[..size]
 }
 

@@ -148,10 +148,7 @@ fn add_windows(edit out: List<u8>, word: [u8], is_closed: Bool) {
     invariant is_open(out, word[..at - backslashes], backslashes, :windows, :double)
     invariant is_utf8(out + word[at..])
 
-    proof if byte < 128 {
-      cut_before_ascii(out, word[at..])
-      join_around_ascii(out, repeated_byte('\\', backslashes + 1), word[at..])
-    }
+    proof if byte < 128 { cut_before_ascii(out, word[at..]) }
 
     proof backslashes_are_held(out, backslashes + 1)
     if byte == '"' { out.grow_by(backslashes + 1, '\\') }
@@ -162,7 +159,6 @@ fn add_windows(edit out: List<u8>, word: [u8], is_closed: Bool) {
   if not is_closed { return }
 
   proof backslashes_are_held(out, backslashes)
-  proof join_around_ascii(out, repeated_byte('\\', backslashes), [])
   out.grow_by(backslashes, '\\')
 }
 

@@ -18,35 +18,26 @@ pub proof fn nothing_more_is_found(
 
   claim second.matches == first.matches and second.addition.is_empty()
 
-  if first.addition.is_empty() {
-    prove retyped == typed
-  } else {
-    if any given in candidates { prefix.bytes.is_prefix_of(given.word.bytes) } {
-      prove has_word(candidates, first.matches[0].word)
-      prove longer.bytes.is_prefix_of(first.matches[0].word.bytes)
-      prove retyped == typed + first.addition.bytes
-    } else {
-      prove every given in candidates { not longer.bytes.is_prefix_of(given.word.bytes) }
-      prove prefix.bytes.find('=') is not none
-      prove longer.bytes.find('=') == prefix.bytes.find('=')
-      prove retyped == typed + first.addition.bytes
-    }
-  }
+  if not first.matches.is_empty() { prove has_word(candidates, first.matches[0].word) }
 
-  prove every given in candidates {
+  // The prefix and the longer one are cut at the same =, or neither is.
+  prove retyped == typed + first.addition.bytes
+  same_candidates_begin(typed, retyped, candidates)
+  if not first.matches.is_empty() {
+    shared = retyped + second.addition.bytes
+    prove is_utf8(shared) and shared.size <= first.matches[0].word.size
+  }
+}
+
+proof fn same_candidates_begin(typed: [u8], retyped: [u8], candidates: [Candidate]) {
+  require every given in candidates {
     typed.is_prefix_of(given.word.bytes) == retyped.is_prefix_of(given.word.bytes)
   }
 
-  prove beginning_with(typed, candidates) == beginning_with(retyped, candidates)
-  prove second.matches.size == first.matches.size
-  prove every i, kept in first.matches { second.matches[i].word == kept.word }
-  prove every i, kept in first.matches { second.matches[i].kind == kept.kind }
-  prove second.matches == first.matches
-  if not first.matches.is_empty() {
-    shared = retyped + second.addition.bytes
-    prove is_utf8(retyped)
-    prove is_utf8(shared) and shared.size <= first.matches[0].word.size
-    is_no_longer(shared, typed + first.addition.bytes, first.matches)
+  claim beginning_with(typed, candidates) == beginning_with(retyped, candidates)
+
+  if candidates.size > 0 {
+    same_candidates_begin(typed, retyped, candidates[..candidates.size - 1])
   }
 }
 

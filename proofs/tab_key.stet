@@ -13,10 +13,7 @@ proof fn before_held(line: [u8], cursor: Int, count: Int, convention: Convention
   claim reading(line[..cursor - count], convention)
     == meaning.Reading { ..typed, held: typed.held - count }
 
-  if count > 0 {
-    positions.one_more_byte(line, cursor - 1, convention)
-    before_held(line, cursor - 1, count - 1, convention)
-  }
+  if count > 0 { before_held(line, cursor - 1, count - 1, convention) }
 }
 
 // Outside single quotes, POSIX backslashes escape each other in pairs.
@@ -43,8 +40,6 @@ proof fn word_ends_plainly(line: [u8], index: Int, convention: Convention) {
 
   if index < reading(line, convention).words.size {
     positions.ended_word_has_edges(line, index, convention)
-  } else {
-    prove line[..end] == line
   }
 }
 
