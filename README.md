@@ -114,12 +114,17 @@ For every input, under each convention. The claims are in wordsplit.stet and pro
 - **A completion.** The new line has the same earlier words and then exactly the chosen one, with the cursor at its end and outside any quote. `replaced` and `inserted` give that same line. The text before the word stays as it was typed. A finished line stays finished.
 - **The words after a completion,** as splitting finds them, are unchanged in a line with no unclosed quote, and wherever the rule above replaces the whole word. Anywhere else, a completion deletes nothing after the cursor but the mark of the cursor's quote, if that's right at it. What's kept is read as it would be on its own.
 - **A line with an unclosed quote.** A completion never deletes a blank that's after the cursor, or anything beyond that blank. If the cursor is in a quote and a blank comes next, the later words are those of the rest of the line, and no quote is left open unless that rest has its own.
-- **Tab** fails only for a bad cursor, and always for one. Its `replaced` and `inserted` give its new line.
+- **Tab's matches** are exactly those described above, in that order and with those kinds. `tab` fails only for a bad cursor, and always for one. Its `replaced` and `inserted` give its new line.
+- **Tab does its job.** Between words and at the end of one as splitting finds it, unless that's after half an escape, a done word reads back exactly, with its quote closed. With any other matches, the prefix is extended to their longest shared beginning.
+- **Tab takes nothing away.** The text before the word and after the cursor is all still there, and the word up to the new cursor begins with the old prefix. Under `:posix`, the new line is the old one with text added at the cursor, and perhaps a space at its end.
+- **Tab doesn't choose.** Unless the word is done, a second Tab finds the same matches, and changes neither the line nor the cursor.
+- **Tab in a finished line** changes no other word, the cursor's whole word only grows, and the line stays finished.
 - No call panics.
 
 ## What's only tested
 - That the grammar is the conventions that people know. `:posix` splitting is compared with Stet's shlex, and `:windows` is checked against Microsoft's documented examples, and not on Windows itself. All three are compared with a plain model on generated lines, and on every line of up to six characters drawn from a letter, a space, a line feed, a backslash and the two quotes.
 - Which byte the map names where several equal ones would do, as with halved backslashes and doubled marks. The same model checks that.
 - How a word is written: when it's left bare, which quote a completion uses, and when a space follows it. A real `sh` reads back what's joined and completed under `:posix`, with each ASCII character but NUL.
-- The rest of Tab. Its rules are tried at each cursor of every line of up to four characters, and on generated lines, against a plain model of the matches. A real `sh` reads back what it writes.
+- Where Tab won't edit, and that it does edit before a quoted blank in a line with an unclosed quote. Also where it leaves the cursor, that the quote of a word that isn't done stays as it was, and when a space follows. These are tried at each cursor of every line of up to four of those characters, and on generated lines.
+- Which characters Tab escapes, and how. A real `sh` reads back what it writes under `:posix`, in each kind of quote and outside one.
 - Lines of a million words, and a million candidates. Each call takes time and memory in proportion to the line and the candidates.
