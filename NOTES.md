@@ -1,7 +1,7 @@
 # Notes
 
 ## Open questions about the spec
-None.
+Should Tab ignore case in what it adds, when the matches have the case that I typed? The ticket for ignoring case says so, but that breaks rule 10. With `README` and `Readme`, `cat R|` would become `cat README|`. The right case wins, so a second Tab would finish that word, though I never chose it. Rule 10 is kept: there Tab adds only what the matches share byte for byte, and `cat R|` stays as it is.
 
 ## Rules that must always hold
 1. Joining any list of words and splitting it again gives me the same list, empty words included.
@@ -15,6 +15,8 @@ None.
 9. Tab never takes away what I typed. My word only grows, the text before that word and after my cursor is all still there, and under `:posix` no byte is deleted or changed.
 10. Tab never chooses for me. Unless the word is done, a second Tab finds the same matches and changes nothing.
 11. In a finished line, Tab changes no other word, and the line stays finished.
+12. Tab ignores case only when it's asked to. With that option off, it compares byte for byte.
+13. With it on, a word that Tab finishes reads back as its match, apart from the case of the letters that I typed and anything kept up to an `=`.
 
 ## Other rules
 - There are three conventions: a POSIX shell's, the Microsoft C runtime's, and one with doubled marks and no backslash escapes.
