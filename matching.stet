@@ -10,69 +10,99 @@ pub data Candidate { word: Text, kind: Kind = :final }
 
 pub data Found {
   matches: List<Candidate>,
-  // What all the matches have after the prefix.
+  // What all the matches have after the prefix, as the first of them spells it.
   addition: Text,
 }
 
 pub fn Found.is_done(self) -> Bool { @matches.size == 1 and @matches[0].kind is :final }
 
 // What the matches have to begin with.
-pub spec fn matched_part(prefix: [u8], candidates: [Candidate]) -> [u8] {
-  if any given in candidates { prefix.is_prefix_of(given.word.bytes) } { return prefix }
+pub spec fn matched_part(prefix: [u8], candidates: [Candidate], ignore_case: Bool) -> [u8] {
+  if any given in candidates { begins_with(given.word, prefix, ignore_case) } { return prefix }
   at = prefix.find('=') else return prefix
   prefix[at + 1..]
 }
 
-pub fn find(prefix: Str, candidates: [Candidate]) -> Found {
-  claim result.is_for(matched_part(prefix, candidates), candidates)
+// Whether the matches are compared without regard to case. The right case wins.
+pub spec fn is_any_case(typed: [u8], candidates: [Candidate], ignore_case: Bool) -> Bool {
+  ignore_case and not any given in candidates { typed.is_prefix_of(given.word.bytes) }
+}
 
-  found = find_beginning(prefix, candidates)
+pub fn find(prefix: Str, candidates: [Candidate], ignore_case: Bool) -> Found {
+  spec part = matched_part(prefix, candidates, ignore_case)
+  claim result.is_for(part, candidates, is_any_case(part, candidates, ignore_case))
+
+  found = find_right_case_first(prefix, candidates, ignore_case)
   (_, value) = prefix.cut('=')
   if found.matches.is_empty() and value is some(typed) {
-    find_beginning(typed, candidates)
+    find_right_case_first(typed, candidates, ignore_case)
+  } else {
+    found
+  }
+}
+
+// Matches in the right case are also extended byte for byte. If `R` became `README` though `Readme`
+// matched too, a second Tab would find only the first, and so Tab would have chosen.
+fn find_right_case_first(typed: Str, candidates: [Candidate], ignore_case: Bool) -> Found {
+  claim result.is_for(typed, candidates, is_any_case(typed, candidates, ignore_case))
+
+  found = find_beginning(typed, candidates, any_case: false)
+  if ignore_case and found.matches.is_empty() {
+    find_beginning(typed, candidates, any_case: true)
   } else {
     found
   }
 }
 
 // Whether `matches` has each candidate that begins with `typed`, once, in order, and nothing else.
-pub spec fn are_matches(matches: [Candidate], typed: [u8], candidates: [Candidate]) -> Bool {
-  all_begin_with(matches, typed)
+pub spec fn are_matches(
+  matches: [Candidate],
+  typed: [u8],
+  candidates: [Candidate],
+  any_case: Bool,
+) -> Bool {
+  all_begin_with(matches, typed, any_case)
     and are_distinct(matches)
-    and matches.map(kept => kept.word.bytes) == words_in_order(beginning_with(typed, candidates))
+    and matches.map(kept => kept.word.bytes)
+      == words_in_order(beginning_with(typed, candidates, any_case))
     and (every kept in matches { is_merged_from(kept, candidates) })
     and every given in candidates {
-      if typed.is_prefix_of(given.word.bytes) { has_word(matches, given.word) }
+      if begins_with(given.word, typed, any_case) { has_word(matches, given.word) }
     }
 }
 
 // Whether `text` is the longest beginning that the matches share, in whole characters.
-pub spec fn is_shared_beginning(text: [u8], matches: [Candidate]) -> Bool {
-  all_begin_with(matches, text) and every other: Str {
-    if all_begin_with(matches, other) { other.size <= text.size }
+pub spec fn is_shared_beginning(text: [u8], matches: [Candidate], any_case: Bool) -> Bool {
+  all_begin_with(matches, text, any_case) and every other: Str {
+    if all_begin_with(matches, other, any_case) { other.size <= text.size }
   }
 }
 
-pub spec fn Found.is_for(self, typed: [u8], candidates: [Candidate]) -> Bool {
-  are_matches(@matches, typed, candidates)
+pub spec fn Found.is_for(self, typed: [u8], candidates: [Candidate], any_case: Bool) -> Bool {
+  are_matches(@matches, typed, candidates, any_case)
     and if @matches.is_empty() {
       @addition.is_empty()
     } else {
-      is_shared_beginning(typed + @addition.bytes, @matches)
+      is_shared_beginning(typed + @addition.bytes, @matches, any_case)
+        and @addition.bytes.is_prefix_of(@matches[0].word.bytes[typed.size..])
     }
 }
 
-fn find_beginning(typed: Str, candidates: [Candidate]) -> Found {
-  claim result.is_for(typed, candidates)
+fn find_beginning(typed: Str, candidates: [Candidate], any_case: Bool) -> Found {
+  claim result.is_for(typed, candidates, any_case)
 
-  matches = without_repeats(candidates.filter(candidate => candidate.word.starts_with(typed)))
+  matches = without_repeats(candidates.filter(given => starts_with(given.word, typed, any_case)))
   if matches.is_empty() { return Found { matches, addition: "" } }
 
-  shared = shared_beginning(matches)
-  prove all_begin_with(matches, typed)
-  prove typed.bytes.is_prefix_of(shared.bytes)
+  shared = shared_beginning(matches, any_case)
+  prove all_begin_with(matches, typed, any_case)
+  prove begins_with(shared, typed, any_case)
   proof utf8_match(shared, typed, 0)
   Found { matches, addition: shared[typed.size..] }
+}
+
+fn starts_with(word: Str, typed: Str, any_case: Bool) -> Bool {
+  if any_case { word.bytes.starts_with_no_case_ascii(typed) } else { word.starts_with(typed) }
 }
 
 // Each word stays where it was first given, and is continuing if it ever is.
@@ -100,23 +130,36 @@ fn without_repeats(candidates: [Candidate]) -> List<Candidate> {
 
 // The longest beginning, in whole characters. `Str.common_prefix` doesn't claim to find the
 // longest, so this compares bytes, and then steps back to the start of a character.
-fn shared_beginning(matches: [Candidate]) -> Str {
+fn shared_beginning(matches: [Candidate], any_case: Bool) -> Str {
   proved require not matches.is_empty()
-  claim is_shared_beginning(result, matches)
+  claim is_shared_beginning(result, matches, any_case)
+    and result.bytes.is_prefix_of(matches[0].word.bytes)
 
   first: Str = matches[0].word
   var size = first.size
-  for each in matches { size = first.bytes[..size].common_prefix(each.word).size }
+  for each in matches { size = shared_size(first.bytes[..size], each.word, any_case) }
   while not first.is_boundary(size) { size -= 1 }
   first[..size]
 }
 
-spec fn all_begin_with(matches: [Candidate], text: [u8]) -> Bool {
-  every each in matches { text.is_prefix_of(each.word.bytes) }
+fn shared_size(a: [u8], b: [u8], any_case: Bool) -> Size {
+  if not any_case { return a.common_prefix(b).size }
+
+  var size = 0
+  while size < min(a.size, b.size) and a[size].lower_ascii() == b[size].lower_ascii() { size += 1 }
+  size
 }
 
-spec fn beginning_with(typed: [u8], candidates: [Candidate]) -> [Candidate] {
-  candidates.filter(given => typed.is_prefix_of(given.word.bytes))
+spec fn begins_with(word: [u8], text: [u8], any_case: Bool) -> Bool {
+  if any_case { word.starts_with_no_case_ascii(text) } else { text.is_prefix_of(word) }
+}
+
+spec fn all_begin_with(matches: [Candidate], text: [u8], any_case: Bool) -> Bool {
+  every each in matches { begins_with(each.word, text, any_case) }
+}
+
+spec fn beginning_with(typed: [u8], candidates: [Candidate], any_case: Bool) -> [Candidate] {
+  candidates.filter(given => begins_with(given.word, typed, any_case))
 }
 
 // Each word once, where it was first given.

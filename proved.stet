@@ -281,9 +281,9 @@ pub proof fn a_second_tab_changes_nothing(
           and tab(now.line, now.cursor, convention, candidates) returns _ {
         matching.nothing_more_is_found(
           here.prefix,
-          matching.find(here.prefix, candidates),
+          matching.find(here.prefix, candidates, false),
           there.prefix,
-          matching.find(there.prefix, candidates),
+          matching.find(there.prefix, candidates, false),
           candidates,
         )
       }
@@ -303,8 +303,9 @@ pub proof fn tab_writes_what_the_matches_share(
       and tab_key.is_at_end(here, line, cursor, convention)
       and not pressed.matches.is_empty() {
     spec now = pressed.completion
-    spec kept =
-      here.prefix.bytes[..here.prefix.size - matching.matched_part(here.prefix, candidates).size]
+    spec kept = here.prefix.bytes[
+      ..here.prefix.size - matching.matched_part(here.prefix, candidates, false).size
+    ]
     if pressed.matches.size == 1 and pressed.matches[0].kind is :final {
       meaning.words(now.line, convention).get(here.index) == kept + pressed.matches[0].word.bytes
         and meaning.is_finished(
@@ -313,7 +314,8 @@ pub proof fn tab_writes_what_the_matches_share(
         )
     } else {
       spec word = editor.prefix_at(now.line, now.cursor, convention)
-      kept.is_prefix_of(word) and matching.is_shared_beginning(word[kept.size..], pressed.matches)
+      kept.is_prefix_of(word)
+        and matching.is_shared_beginning(word[kept.size..], pressed.matches, false)
     }
   }
 
@@ -322,11 +324,11 @@ pub proof fn tab_writes_what_the_matches_share(
       and tab_key.is_at_end(here, line, cursor, convention)
       and not pressed.matches.is_empty() {
     now = pressed.completion
-    found = matching.find(here.prefix, candidates)
-    typed = matching.matched_part(here.prefix, candidates)
+    found = matching.find(here.prefix, candidates, false)
+    typed = matching.matched_part(here.prefix, candidates, false)
     kept = here.prefix.bytes[..here.prefix.size - typed.size]
     prove here.prefix.bytes == kept + typed
-    prove matching.is_shared_beginning(typed + found.addition.bytes, pressed.matches)
+    prove matching.is_shared_beginning(typed + found.addition.bytes, pressed.matches, false)
     if found.is_done() {
       matching.is_no_longer(pressed.matches[0].word, typed + found.addition.bytes, pressed.matches)
       prove typed + found.addition.bytes == pressed.matches[0].word.bytes

@@ -106,12 +106,17 @@ spec fn is_extended(
     }
 }
 
-pub fn press(line: Str, cursor: Int, convention: Convention, candidates: [Candidate]) -> Tab
-    fails BadCursor {
+pub fn press(
+  line: Str,
+  cursor: Int,
+  convention: Convention,
+  candidates: [Candidate],
+  ignore_case: Bool,
+) -> Tab fails BadCursor {
   claim succeeds == editor.is_cursor(line, cursor)
   claim if succeeds { editor.is_edit_of(result.completion, line) }
   claim if succeeds and editor.locate(line, cursor, convention) returns here {
-    spec found = matching.find(here.prefix, candidates)
+    spec found = matching.find(here.prefix, candidates, ignore_case)
     spec is_wanted = found.is_done() or not found.addition.is_empty()
     spec extends = is_wanted
       and is_edge(here, line, cursor, convention)
@@ -123,7 +128,7 @@ pub fn press(line: Str, cursor: Int, convention: Convention, candidates: [Candid
 
   here = editor.locate(line, cursor, convention)
   proof located(here, line, cursor, reader.read(line, convention), convention)
-  found = matching.find(here.prefix, candidates)
+  found = matching.find(here.prefix, candidates, ignore_case)
   has_work = found.is_done() or not found.addition.is_empty()
   if not (has_work and can_edit(line, cursor, here, convention)) {
     return Tab { matches: found.matches, completion: edited(line, cursor, cursor, "") }

@@ -172,18 +172,23 @@ pub fn complete(line: Str, cursor: Int, word: Str, convention: Convention) -> Co
 
 // Does what a Tab key does. It finds the candidates that match the cursor's prefix, and extends the
 // word by as much as they all share. If the only match is final, it also ends the word. README.md
-// says where it edits, and how it writes.
-pub fn tab(line: Str, cursor: Int, convention: Convention, candidates: [Candidate]) -> Tab
-    fails BadCursor {
+// says where it edits, and how it writes. With `ignore_case`, if no candidate has the case that was
+// typed, A to Z count as a to z. What was typed keeps its case.
+pub fn tab(
+  line: Str,
+  cursor: Int,
+  convention: Convention,
+  candidates: [Candidate],
+  ignore_case: Bool = false,
+) -> Tab fails BadCursor {
   claim succeeds == editor.is_cursor(line, cursor)
   claim if succeeds { editor.is_edit_of(result.completion, line) }
   claim if succeeds {
-    matching.are_matches(
-      result.matches,
-      matching.matched_part(locate(line, cursor, convention).prefix, candidates),
-      candidates,
-    )
+    spec typed =
+      matching.matched_part(locate(line, cursor, convention).prefix, candidates, ignore_case)
+    spec any_case = matching.is_any_case(typed, candidates, ignore_case)
+    matching.are_matches(result.matches, typed, candidates, any_case)
   }
 
-  tab_key.press(line, cursor, convention, candidates)
+  tab_key.press(line, cursor, convention, candidates, ignore_case)
 }

@@ -10,10 +10,10 @@ pub proof fn nothing_more_is_found(
   second: Found,
   candidates: [Candidate],
 ) {
-  spec typed = matched_part(prefix, candidates)
-  spec retyped = matched_part(longer, candidates)
+  spec typed = matched_part(prefix, candidates, false)
+  spec retyped = matched_part(longer, candidates, false)
 
-  require first.is_for(typed, candidates), second.is_for(retyped, candidates)
+  require first.is_for(typed, candidates, false), second.is_for(retyped, candidates, false)
   require longer.bytes == prefix.bytes + first.addition.bytes
 
   claim second.matches == first.matches and second.addition.is_empty()
@@ -34,7 +34,7 @@ proof fn same_candidates_begin(typed: [u8], retyped: [u8], candidates: [Candidat
     typed.is_prefix_of(given.word.bytes) == retyped.is_prefix_of(given.word.bytes)
   }
 
-  claim beginning_with(typed, candidates) == beginning_with(retyped, candidates)
+  claim beginning_with(typed, candidates, false) == beginning_with(retyped, candidates, false)
 
   if candidates.size > 0 {
     same_candidates_begin(typed, retyped, candidates[..candidates.size - 1])
@@ -42,6 +42,6 @@ proof fn same_candidates_begin(typed: [u8], retyped: [u8], candidates: [Candidat
 }
 
 pub proof fn is_no_longer(other: Str, text: [u8], matches: [Candidate]) {
-  require is_shared_beginning(text, matches), all_begin_with(matches, other)
+  require is_shared_beginning(text, matches, false), all_begin_with(matches, other, false)
   claim other.size <= text.size
 }

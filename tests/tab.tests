@@ -4,14 +4,19 @@ import ./lines { with_cursor }
 fn file(word: Str) -> Candidate { Candidate { word, kind: :final } }
 fn folder(word: Str) -> Candidate { Candidate { word, kind: :continuing } }
 
-fn matches(drawn: Str, candidates: [Candidate]) -> List<Candidate> {
+fn matches(drawn: Str, candidates: [Candidate], ignore_case: Bool = false) -> List<Candidate> {
   (line, cursor) = with_cursor(drawn)
-  tab(line, cursor, :posix, candidates).matches
+  tab(line, cursor, :posix, candidates, ignore_case).matches
 }
 
-fn tabbed(drawn: Str, candidates: [Candidate], convention: Convention = :posix) -> Text {
+fn tabbed(
+  drawn: Str,
+  candidates: [Candidate],
+  convention: Convention = :posix,
+  ignore_case: Bool = false,
+) -> Text {
   (line, cursor) = with_cursor(drawn)
-  done = tab(line, cursor, convention, candidates).completion
+  done = tab(line, cursor, convention, candidates, ignore_case).completion
   "{done.line[..done.cursor]}|{done.line[done.cursor..]}"
 }
 
@@ -178,4 +183,71 @@ test "the edit is what was added, and any closing mark that the cursor passed" {
   expect (closed.replaced, closed.inserted) == (Span { start: 6, end: 7 }, " dir' ")
   same = tab("cd my x", 4, :posix, [file("my dir")]).completion
   expect (same.replaced, same.inserted) == (Span { start: 4, end: 4 }, "")
+}
+
+test "case is ignored only on request" {
+  programs = [folder(`C:\Program Files\`)]
+  expect tabbed(`dir c:\pro| /s`, programs, :windows, ignore_case: true)
+    == `dir "c:\program Files\\"| /s`
+  expect tab(`dir c:\pro /s`, 10, :windows, programs, ignore_case: true).matches == programs
+  expect tabbed(`dir c:\pro| /s`, programs, :windows, ignore_case: false) == `dir c:\pro| /s`
+  expect tab(`dir c:\pro /s`, 10, :windows, programs).matches == []
+}
+
+test "the right case wins, and otherwise what was typed keeps its case" {
+  convention = each(Convention.all)
+  files = [file("README.md"), file("report.txt")]
+  expect tabbed("type re|", files, convention, ignore_case: true) == "type report.txt |"
+  expect tabbed("type rea|", files, convention, ignore_case: true) == "type reaDME.md |"
+  expect tabbed("cat readme|", [file("README")], convention, ignore_case: true) == "cat readme |"
+}
+
+test "what the matches share in any case is spelled as in the first" {
+  notes = [file("My Notes 1.txt"), file("MY NOTES 2.txt")]
+  expect tabbed(`cat "my|`, notes, ignore_case: true) == `cat "my Notes |`
+  expect matches(`cat "my|`, notes, ignore_case: true) == notes
+  expect tabbed(`cat "my|`, notes.reversed(), ignore_case: true) == `cat "my NOTES |`
+}
+
+test "candidates that differ only in case are separate matches" {
+  readmes = [file("README"), file("Readme")]
+  expect tabbed("cat r|", readmes, ignore_case: true) == "cat rEADME|"
+  expect matches("cat r|", readmes, ignore_case: true) == readmes
+  expect matches("cat r|", readmes + [folder("Readme"), file("README")], ignore_case: true)
+    == [file("README"), folder("Readme")]
+}
+
+test "matches in the right case are extended byte for byte, or a second Tab would choose" {
+  readmes = [file("README"), file("Readme")]
+  drawn = each("cat |", "cat R|")
+  expect tabbed(drawn, readmes, ignore_case: true) == "cat R|"
+  expect matches(drawn, readmes, ignore_case: true) == readmes
+  expect tabbed("cc --in=m|", [file("main.C"), file("main.c")], ignore_case: true)
+    == "cc --in=main.|"
+}
+
+test "the whole prefix is tried in both ways before what follows its =" {
+  expect tabbed("tar --file=ba|", [file("Backup 1.tar")], ignore_case: true)
+    == `tar --file=backup\ 1.tar |`
+  expect tabbed("make CC=g|", [file("cc=gcc"), file("go")], ignore_case: true) == "make CC=gcc |"
+  expect matches("make CC=g|", [file("cc=gcc"), file("go")], ignore_case: true) == [file("cc=gcc")]
+  expect matches("make CC=g|", [file("GCC"), file("go")], ignore_case: true) == [file("go")]
+}
+
+test "only the case of A to Z is ignored" {
+  drawn = each("cat é|", "cat [|", "cat @|")
+  others = [file("École"), file("\{a"), file("`a")]
+  expect matches(drawn, others, ignore_case: true) == []
+  expect tabbed(drawn, others, ignore_case: true) == drawn
+
+  cafes = [file("café"), file("Cafè")]
+  expect matches("cat CAF|", cafes, ignore_case: true) == cafes
+  expect tabbed("cat CAF|", cafes, ignore_case: true) == "cat CAF|"
+  expect tabbed("cat a|", [file("AZ["), file("Az\{")], ignore_case: true) == "cat aZ|"
+}
+
+test "ignoring case doesn't change how Tab quotes, or where it edits" {
+  expect tabbed("cat 'IT|'", [file("it's")], :doubled, ignore_case: true) == "cat 'IT''s' |"
+  expect matches("cp M|y x", [file("my file")], ignore_case: true) == [file("my file")]
+  expect tabbed("cp M|y x", [file("my file")], ignore_case: true) == "cp M|y x"
 }
