@@ -3,11 +3,11 @@
 import wordsplit { Candidate, Completion, Convention, Kind, locate, parse_partial, tab }
 import ./lines { Key, cursors, short_texts, typed }
 
-fn plain_matches(begun: Str, candidates: [Candidate]) -> List<Candidate> {
+fn plain_matches(begun: Str, candidates: [Candidate], any_case: Bool) -> List<Candidate> {
   var matches = List<Candidate>()
   for given in candidates {
     continuing = Candidate { word: given.word, kind: :continuing }
-    if given.word.starts_with(begun) {
+    if compared(given.word, any_case).starts_with(compared(begun, any_case)) {
       matches.push_unique(if candidates.has(continuing) { continuing } else { given })
     }
   }
@@ -15,18 +15,35 @@ fn plain_matches(begun: Str, candidates: [Candidate]) -> List<Candidate> {
   matches
 }
 
-// Returns the matches, and the word that they extend the prefix to.
-fn plain_find(prefix: Str, candidates: [Candidate]) -> (List<Candidate>, Text) {
-  is_whole = not plain_matches(prefix, candidates).is_empty()
-  kept = if not is_whole and prefix.find('=') is some(at) { at + 1 } else { 0 }
-  matches = plain_matches(prefix[kept..], candidates)
-  first = matches.first() else return ([], prefix)
-  var longest = 0
-  for size in cursors(first.word) {
-    if matches.all(other => other.word.starts_with(first.word[..size])) { longest = size }
+fn compared(text: Str, any_case: Bool) -> Text {
+  if any_case { text.lower_ascii() } else { text }
+}
+
+// Returns the matches, and how many bytes of the prefix come before what they matched.
+fn plain_search(prefix: Str, candidates: [Candidate], ignore_case: Bool) -> (List<Candidate>, Int) {
+  for kept in [0, (prefix.find('=') else -1) + 1] {
+    for any_case in [false, ignore_case] {
+      matches = plain_matches(prefix[kept..], candidates, any_case)
+      if not matches.is_empty() { return (matches, kept) }
+    }
   }
 
-  (matches, prefix[..kept] + first.word[..longest])
+  ([], 0)
+}
+
+// Returns the matches, and the word that they extend the prefix to. That's as far as they're all
+// alike, so long as a second Tab would still find them all.
+fn plain_find(prefix: Str, candidates: [Candidate], ignore_case: Bool) -> (List<Candidate>, Text) {
+  (matches, kept) = plain_search(prefix, candidates, ignore_case)
+  first = matches.first() else return ([], prefix)
+  var longest: Text = prefix
+  for size in cursors(first.word).filter(size => size > prefix.size - kept) {
+    word = prefix + first.word[prefix.size - kept..size]
+    is_shared = plain_matches(first.word[..size], matches, ignore_case) == matches
+    if is_shared and plain_search(word, candidates, ignore_case).0 == matches { longest = word }
+  }
+
+  (matches, longest)
 }
 
 // Outside single quotes, one more backslash only adds to the word if it finishes an escape.
@@ -94,11 +111,17 @@ fn expect_not_done(line: Str, cursor: Int, convention: Convention, now: Completi
   }
 }
 
-fn expect_rules(line: Str, cursor: Int, convention: Convention, candidates: [Candidate]) {
+fn expect_rules(
+  line: Str,
+  cursor: Int,
+  convention: Convention,
+  candidates: [Candidate],
+  ignore_case: Bool = false,
+) {
   prefix = locate(line, cursor, convention).prefix
-  (matches, word) = plain_find(prefix, candidates)
+  (matches, word) = plain_find(prefix, candidates, ignore_case)
   is_done = matches.map(only => only.kind) == [:final]
-  first = tab(line, cursor, convention, candidates)
+  first = tab(line, cursor, convention, candidates, ignore_case)
   now = first.completion
   expect first.matches == matches
   expect now.line == "{line[..now.replaced.start]}{now.inserted}{line[now.replaced.end..]}"
@@ -111,17 +134,24 @@ fn expect_rules(line: Str, cursor: Int, convention: Convention, candidates: [Can
   if is_done { return expect_done(line, cursor, convention, now, word) }
 
   expect_not_done(line, cursor, convention, now, word)
-  second = tab(now.line, now.cursor, convention, candidates)
+  second = tab(now.line, now.cursor, convention, candidates, ignore_case)
   expect second.matches == matches
   expect second.completion.line == now.line and second.completion.cursor == now.cursor
 }
 
-// Each candidate is the cursor's prefix and then one of `endings`.
-fn expect_rules_throughout(line: Str, convention: Convention, endings: [Candidate]) {
+// Each candidate is the cursor's prefix and then one of `endings`. To try `ignore_case`, that
+// prefix is in capitals.
+fn expect_rules_throughout(
+  line: Str,
+  convention: Convention,
+  endings: [Candidate],
+  ignore_case: Bool = false,
+) {
   for cursor in cursors(line) {
     prefix = locate(line, cursor, convention).prefix
-    candidates = endings.map(ending => Candidate { ..ending, word: prefix + ending.word })
-    expect_rules(line, cursor, convention, candidates)
+    begun = if ignore_case { prefix.upper_ascii() } else { prefix }
+    candidates = endings.map(ending => Candidate { ..ending, word: begun + ending.word })
+    expect_rules(line, cursor, convention, candidates, ignore_case)
   }
 }
 
@@ -162,6 +192,61 @@ test "they hold for every three candidates that are easy to confuse" {
       for third in all {
         expect_rules(line, line.size, convention, [first, second, third])
       }
+    }
+  }
+}
+
+test "ignoring case, they hold at each cursor of every short line" {
+  convention = each(Convention.all)
+  endings = [Candidate { word: each("B", "", `"É '\`), kind: each(Kind.all) }]
+  for line in short_texts(4) {
+    expect_rules_throughout(line, convention, endings, ignore_case: true)
+  }
+}
+
+type Keys = List<Key> where it.size <= 32
+
+test "ignoring case, they hold for generated lines and additions" (
+  convention: Convention,
+  line: Keys,
+  shared: Keys,
+  other: Keys,
+  kind: Kind,
+) {
+  words = [typed(shared), typed(shared).upper_ascii() + typed(other)]
+  endings = words.map(word => Candidate { word, kind })
+  expect_rules_throughout(typed(line), convention, endings, ignore_case: true)
+  expect_rules_throughout(typed(line), convention, endings[1..], ignore_case: true)
+}
+
+test "they hold for every three candidates that differ in case, with the option on or off" {
+  ignore_case = each(false, true)
+  line = each("", "a", "A", "ab", "a=", "A=b", "x=a")
+  words: List<Text> = ["a", "A", "abé", "aBé", "Abè", "ABÉ", "a=b", "A=B", "a=Bc", "B"]
+  for first in words {
+    for second in words {
+      for third in words {
+        candidates = [first, second, third].map(word => Candidate { word })
+        expect_rules(line, line.size, :posix, candidates, ignore_case)
+      }
+    }
+  }
+}
+
+test "any two ASCII characters match only if they're the same letter, or the same character" {
+  letters = "abcdefghijklmnopqrstuvwxyz"
+  capitals = "ABCDEFGHIJKLMNOPQRSTUVWXYZ"
+  for a in 0..128 {
+    for b in 0..128 {
+      place = letters.find(u8(a)) else capitals.find(u8(a))
+      is_alike = a == b or (place is some(at) and [letters[at], capitals[at]].has(u8(b)))
+
+      // The dot keeps an = from ending the prefix, where every candidate would match.
+      words = [a, b].map(code => Candidate { word: "X{Char(u8(code))}." })
+      line = wordsplit.quote("x{Char(u8(a))}.", :posix)
+      matches = tab(line, line.size, :posix, words[1..], ignore_case: true).matches
+      expect matches.size == Int(is_alike)
+      expect (tab("x", 1, :posix, words, ignore_case: true).completion.line != "x") == is_alike
     }
   }
 }
