@@ -32,6 +32,22 @@ fn tabs_among_many(convention: Convention) -> Bool {
   pressed.matches.size == count / 2 and pressed.completion.line == `--to="my file `
 }
 
+// Only the last of the four tries finds these, and the two spellings are separate matches.
+fn tabs_among_many_in_any_case(convention: Convention) -> Bool {
+  names = ["My File", "MY FILE"]
+  candidates = List.filled_by(count, n => Candidate { word: "{names[n % 2]} {n / 2}" })
+  pressed = wordsplit.tab(`--to="my`, 8, convention, candidates, ignore_case: true)
+  pressed.matches == candidates and pressed.completion.line == `--to="my File `
+}
+
+fn tabs_long_words_in_any_case(convention: Convention) -> Bool {
+  line = "aé".repeat(count)
+  candidates =
+    ["AéBé", "Aébé"].map(part => Candidate { word: "Aé".repeat(count) + part.repeat(count) })
+  pressed = wordsplit.tab(line, line.size, convention, candidates, ignore_case: true)
+  pressed.matches == candidates and pressed.completion.line == line + "AéBé".repeat(count)
+}
+
 fn tabs_in_a_long_line(opening: Str, convention: Convention) -> Bool {
   line = "a ".repeat(count) + opening + `\`.repeat(count)
   word = wordsplit.locate(line, line.size, convention).prefix + `"' \`.repeat(count)
@@ -56,6 +72,11 @@ fn main() -> u8 {
 
     if not tabs_among_many(convention) {
       Log.line("Tab went wrong with many candidates under {convention.name}")
+      return 1
+    }
+
+    if not (tabs_among_many_in_any_case(convention) and tabs_long_words_in_any_case(convention)) {
+      Log.line("Tab went wrong ignoring case in large input under {convention.name}")
       return 1
     }
 
