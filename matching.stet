@@ -97,7 +97,7 @@ fn find_beginning(typed: Str, candidates: [Candidate], any_case: Bool) -> Found 
   shared = shared_beginning(matches, any_case)
   prove all_begin_with(matches, typed, any_case)
   prove begins_with(shared, typed, any_case)
-  proof utf8_match(shared, typed, 0)
+  proof ends_at_a_boundary(shared, any_case)
   Found { matches, addition: shared[typed.size..] }
 }
 
@@ -137,12 +137,25 @@ fn shared_beginning(matches: [Candidate], any_case: Bool) -> Str {
 
   first: Str = matches[0].word
   var size = first.size
-  for each in matches { size = shared_size(first.bytes[..size], each.word, any_case) }
+  for at, each in matches {
+    invariant 0 <= size <= first.size
+      and all_begin_with(matches[..at], first.bytes[..size], any_case)
+    invariant every other: Str {
+      if all_begin_with(matches, other, any_case) { other.size <= size }
+    }
+
+    size = shared_size(first.bytes[..size], each.word, any_case)
+  }
+
+  proof ends_at_a_boundary(first, any_case)
   while not first.is_boundary(size) { size -= 1 }
   first[..size]
 }
 
 fn shared_size(a: [u8], b: [u8], any_case: Bool) -> Size {
+  claim result <= a.size and begins_with(b, a[..result], any_case)
+  claim result == a.size or not begins_with(b, a[..result + 1], any_case)
+
   if not any_case { return a.common_prefix(b).size }
 
   var size = 0

@@ -1,6 +1,16 @@
-// The lemmas behind the claim that a second Tab changes nothing.
+// The lemmas behind the claims about matching.
 
 part of matching
+
+// Case only changes ASCII, so a text that begins a word in any case is whole characters of it.
+proof fn ends_at_a_boundary(word: Str, any_case: Bool) {
+  claim every text: Str {
+    if begins_with(word, text, any_case) { word.is_boundary(text.size) }
+  } by {
+    utf8_match(word, text, 0)
+    utf8_match(word.lower_ascii(), text.lower_ascii(), 0)
+  }
+}
 
 // Once the addition has been made, the same candidates match, and they share nothing more.
 pub proof fn nothing_more_is_found(
