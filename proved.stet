@@ -214,9 +214,10 @@ pub proof fn tab_keeps_what_was_typed(
   cursor: Int,
   convention: Convention,
   candidates: [Candidate],
+  ignore_case: Bool,
 ) {
   claim if locate(line, cursor, convention) returns here
-      and tab(line, cursor, convention, candidates) returns pressed {
+      and tab(line, cursor, convention, candidates, ignore_case) returns pressed {
     spec now = pressed.completion
     spec kept = if convention is :posix { cursor } else { here.word?.span.start else cursor }
     spec rest = line.bytes[cursor..]
@@ -233,6 +234,7 @@ pub proof fn tab_only_grows_one_word_of_a_finished_line(
   cursor: Int,
   convention: Convention,
   candidates: [Candidate],
+  ignore_case: Bool,
 ) {
   require editor.is_cursor(line, cursor),
     meaning.is_finished(meaning.reading(line, convention), convention)
@@ -240,7 +242,7 @@ pub proof fn tab_only_grows_one_word_of_a_finished_line(
   spec was = meaning.words(line, convention)
 
   claim if locate(line, cursor, convention) returns here
-      and tab(line, cursor, convention, candidates) returns pressed {
+      and tab(line, cursor, convention, candidates, ignore_case) returns pressed {
     spec now = pressed.completion.line
     spec words = meaning.words(now, convention)
     meaning.is_finished(meaning.reading(now, convention), convention)
@@ -261,11 +263,12 @@ pub proof fn a_second_tab_changes_nothing(
   cursor: Int,
   convention: Convention,
   candidates: [Candidate],
+  ignore_case: Bool,
 ) {
-  claim if tab(line, cursor, convention, candidates) returns first
+  claim if tab(line, cursor, convention, candidates, ignore_case) returns first
       and not (first.matches.size == 1 and first.matches[0].kind is :final)
       and tab(
-        first.completion.line, first.completion.cursor, convention, candidates,
+        first.completion.line, first.completion.cursor, convention, candidates, ignore_case,
       ) returns second {
     second.matches == first.matches
       and second.completion.line == first.completion.line
@@ -273,18 +276,19 @@ pub proof fn a_second_tab_changes_nothing(
   }
 
   if locate(line, cursor, convention) returns here
-      and tab(line, cursor, convention, candidates) returns first {
+      and tab(line, cursor, convention, candidates, ignore_case) returns first {
     now = first.completion
     if locate(now.line, now.cursor, convention) returns there {
       if not (first.matches.size == 1 and first.matches[0].kind is :final)
           and (now.line != line or now.cursor != cursor)
-          and tab(now.line, now.cursor, convention, candidates) returns _ {
+          and tab(now.line, now.cursor, convention, candidates, ignore_case) returns _ {
         matching.nothing_more_is_found(
           here.prefix,
-          matching.find(here.prefix, candidates, false),
+          matching.find(here.prefix, candidates, ignore_case),
           there.prefix,
-          matching.find(there.prefix, candidates, false),
+          matching.find(there.prefix, candidates, ignore_case),
           candidates,
+          ignore_case,
         )
       }
     }
@@ -330,7 +334,12 @@ pub proof fn tab_writes_what_the_matches_share(
     prove here.prefix.bytes == kept + typed
     prove matching.is_shared_beginning(typed + found.addition.bytes, pressed.matches, false)
     if found.is_done() {
-      matching.is_no_longer(pressed.matches[0].word, typed + found.addition.bytes, pressed.matches)
+      matching.is_no_longer(
+        pressed.matches[0].word,
+        typed + found.addition.bytes,
+        pressed.matches,
+        false,
+      )
       prove typed + found.addition.bytes == pressed.matches[0].word.bytes
       prove meaning.words(now.line, convention).get(here.index)
         == here.prefix.bytes + found.addition.bytes

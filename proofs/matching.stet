@@ -19,11 +19,14 @@ pub proof fn nothing_more_is_found(
   longer: Str,
   second: Found,
   candidates: [Candidate],
+  ignore_case: Bool,
 ) {
-  spec typed = matched_part(prefix, candidates, false)
-  spec retyped = matched_part(longer, candidates, false)
+  spec typed = matched_part(prefix, candidates, ignore_case)
+  spec retyped = matched_part(longer, candidates, ignore_case)
+  spec any_case = is_any_case(typed, candidates, ignore_case)
 
-  require first.is_for(typed, candidates, false), second.is_for(retyped, candidates, false)
+  require first.is_for(typed, candidates, any_case)
+  require second.is_for(retyped, candidates, is_any_case(retyped, candidates, ignore_case))
   require longer.bytes == prefix.bytes + first.addition.bytes
 
   claim second.matches == first.matches and second.addition.is_empty()
@@ -32,26 +35,34 @@ pub proof fn nothing_more_is_found(
 
   // The prefix and the longer one are cut at the same =, or neither is.
   prove retyped == typed + first.addition.bytes
-  same_candidates_begin(typed, retyped, candidates)
+  prove is_any_case(retyped, candidates, ignore_case) == any_case
+  same_candidates_begin(typed, retyped, candidates, any_case)
   if not first.matches.is_empty() {
     shared = retyped + second.addition.bytes
     prove is_utf8(shared) and shared.size <= first.matches[0].word.size
+    prove second.matches == first.matches
+    is_no_longer(shared, retyped, first.matches, any_case)
   }
 }
 
-proof fn same_candidates_begin(typed: [u8], retyped: [u8], candidates: [Candidate]) {
+proof fn same_candidates_begin(
+  typed: [u8],
+  retyped: [u8],
+  candidates: [Candidate],
+  any_case: Bool,
+) {
   require every given in candidates {
-    typed.is_prefix_of(given.word.bytes) == retyped.is_prefix_of(given.word.bytes)
+    begins_with(given.word, typed, any_case) == begins_with(given.word, retyped, any_case)
   }
 
-  claim beginning_with(typed, candidates, false) == beginning_with(retyped, candidates, false)
+  claim beginning_with(typed, candidates, any_case) == beginning_with(retyped, candidates, any_case)
 
   if candidates.size > 0 {
-    same_candidates_begin(typed, retyped, candidates[..candidates.size - 1])
+    same_candidates_begin(typed, retyped, candidates[..candidates.size - 1], any_case)
   }
 }
 
-pub proof fn is_no_longer(other: Str, text: [u8], matches: [Candidate]) {
-  require is_shared_beginning(text, matches, false), all_begin_with(matches, other, false)
+pub proof fn is_no_longer(other: Str, text: [u8], matches: [Candidate], any_case: Bool) {
+  require is_shared_beginning(text, matches, any_case), all_begin_with(matches, other, any_case)
   claim other.size <= text.size
 }
