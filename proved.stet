@@ -301,52 +301,99 @@ pub proof fn tab_writes_what_the_matches_share(
   cursor: Int,
   convention: Convention,
   candidates: [Candidate],
+  ignore_case: Bool,
 ) {
   claim if locate(line, cursor, convention) returns here
-      and tab(line, cursor, convention, candidates) returns pressed
+      and tab(line, cursor, convention, candidates, ignore_case) returns pressed
       and tab_key.is_at_end(here, line, cursor, convention)
       and not pressed.matches.is_empty() {
     spec now = pressed.completion
-    spec kept = here.prefix.bytes[
-      ..here.prefix.size - matching.matched_part(here.prefix, candidates, false).size
-    ]
+    spec typed = matching.matched_part(here.prefix, candidates, ignore_case)
+    spec any_case = matching.is_any_case(typed, candidates, ignore_case)
+    spec kept = here.prefix.bytes[..here.prefix.size - typed.size]
+    spec first = pressed.matches[0].word.bytes
     if pressed.matches.size == 1 and pressed.matches[0].kind is :final {
-      meaning.words(now.line, convention).get(here.index) == kept + pressed.matches[0].word.bytes
+      meaning.words(now.line, convention).get(here.index)
+          == kept + (if any_case { typed + first[typed.size..] } else { first })
         and meaning.is_finished(
           meaning.reading(now.line.bytes[..now.cursor], convention),
           convention,
         )
     } else {
       spec word = editor.prefix_at(now.line, now.cursor, convention)
-      kept.is_prefix_of(word)
-        and matching.is_shared_beginning(word[kept.size..], pressed.matches, false)
+      (kept + typed).is_prefix_of(word)
+        and matching.is_shared_beginning(word[kept.size..], pressed.matches, any_case)
+        and word[here.prefix.size..].is_prefix_of(first[typed.size..])
     }
   }
 
   if locate(line, cursor, convention) returns here
-      and tab(line, cursor, convention, candidates) returns pressed
+      and tab(line, cursor, convention, candidates, ignore_case) returns pressed
       and tab_key.is_at_end(here, line, cursor, convention)
       and not pressed.matches.is_empty() {
     now = pressed.completion
-    found = matching.find(here.prefix, candidates, false)
-    typed = matching.matched_part(here.prefix, candidates, false)
+    found = matching.find(here.prefix, candidates, ignore_case)
+    typed = matching.matched_part(here.prefix, candidates, ignore_case)
+    any_case = matching.is_any_case(typed, candidates, ignore_case)
     kept = here.prefix.bytes[..here.prefix.size - typed.size]
+    first = pressed.matches[0].word
     prove here.prefix.bytes == kept + typed
-    prove matching.is_shared_beginning(typed + found.addition.bytes, pressed.matches, false)
+    prove matching.is_shared_beginning(typed + found.addition.bytes, pressed.matches, any_case)
     if found.is_done() {
-      matching.is_no_longer(
-        pressed.matches[0].word,
-        typed + found.addition.bytes,
-        pressed.matches,
-        false,
-      )
-      prove typed + found.addition.bytes == pressed.matches[0].word.bytes
+      matching.is_no_longer(first, typed + found.addition.bytes, pressed.matches, any_case)
+      prove found.addition.bytes == first.bytes[typed.size..]
+      prove any_case or typed + found.addition.bytes == first.bytes
       prove meaning.words(now.line, convention).get(here.index)
         == here.prefix.bytes + found.addition.bytes
     } else {
       word = editor.prefix_at(now.line, now.cursor, convention)
       prove word == here.prefix.bytes + found.addition.bytes
       prove word[kept.size..] == typed + found.addition.bytes
+      prove word[here.prefix.size..] == found.addition.bytes
     }
+  }
+}
+
+// Whether `word` is `name`, apart from the case of what was typed and anything kept up to an =.
+// This doesn't use the rules for matching, so that a slip in them can't excuse the wrong name.
+spec fn is_name_as_typed(word: [u8], name: [u8], prefix: [u8]) -> Bool {
+  kept = word.size - name.size
+  0 <= kept <= prefix.size
+    and (kept == 0 or prefix.find('=') == kept - 1)
+    and prefix.is_prefix_of(word)
+    and name.starts_with_no_case_ascii(prefix[kept..])
+    and word[prefix.size..] == name[prefix.size - kept..]
+}
+
+pub proof fn a_done_word_names_its_match(
+  line: Str,
+  cursor: Int,
+  convention: Convention,
+  candidates: [Candidate],
+) {
+  claim if locate(line, cursor, convention) returns here
+      and tab(line, cursor, convention, candidates, ignore_case: true) returns pressed
+      and (pressed.completion.line != line or tab_key.is_at_end(here, line, cursor, convention))
+      and pressed.matches is [only]
+      and only.kind is :final {
+    meaning.words(pressed.completion.line, convention).get(here.index) is some(word)
+      and is_name_as_typed(word, only.word, here.prefix)
+  }
+
+  if locate(line, cursor, convention) returns here
+      and tab(line, cursor, convention, candidates, ignore_case: true) returns pressed
+      and (pressed.completion.line != line or tab_key.is_at_end(here, line, cursor, convention))
+      and pressed.matches is [only]
+      and only.kind is :final {
+    found = matching.find(here.prefix, candidates, true)
+    typed = matching.matched_part(here.prefix, candidates, true)
+    any_case = matching.is_any_case(typed, candidates, true)
+    prove pressed.matches == found.matches and found.is_done()
+    prove matching.is_shared_beginning(typed + found.addition.bytes, pressed.matches, any_case)
+    matching.is_no_longer(only.word, typed + found.addition.bytes, pressed.matches, any_case)
+    prove found.addition.bytes == only.word.bytes[typed.size..]
+    prove meaning.words(pressed.completion.line, convention).get(here.index)
+      == here.prefix.bytes + found.addition.bytes
+    prove is_name_as_typed(here.prefix.bytes + found.addition.bytes, only.word, here.prefix)
   }
 }
