@@ -39,7 +39,7 @@ demo/main.stet is a whole program to start from.
 | `quote(word, convention)`, `join(words, convention)` | Text that splits back into the word or words. |
 | `locate(line, cursor, convention)` | The `index` of the cursor's word, the `word`, its `prefix` before the cursor, and the open `quote`. |
 | `complete(line, cursor, word, convention)` | The new `line` and `cursor` with `word` in place of the cursor's word, and the same change as `replaced` and `inserted`. |
-| `tab(line, cursor, convention, candidates)` | The `matches`, and a `completion` like the one above that only adds to what was typed. |
+| `tab(line, cursor, convention, candidates)` | The `matches`, and a `completion` like the one above that only adds to what was typed. Add `ignore_case: true` to match names in any case. |
 
 The `prefix` is what the word would be if the line ended at the cursor, with one exception. Under `:windows`, if the cursor is right before a `"` and right after a run of backslashes of even length, the prefix has half of that run. So just inside the closing mark of `"C:\my dir\\"`, it's `C:\my dir\`.
 
@@ -79,6 +79,28 @@ Tab has two limits:
 - **It won't edit inside a word.** It edits between words and at the end of one, which includes just inside its closing mark. In a line with an unclosed quote, a quoted blank right after the cursor, or right after that mark, counts as the end too. Anywhere else, as in `cp m|y x`, or right after half a POSIX escape, as in `cp my\|`, it only reports the matches. That includes `cp "my fi| "other`, whose marks have paired up by accident.
 - **A shell still expands a `$` or `~` that the user typed.** Tab escapes only what it adds. So `cat $H|` with the file `$HOME` gives `cat $HOME |`, which a shell won't read as that file's name. Use `complete` where the whole word has to be literal.
 
+### Ignoring case
+With `ignore_case: true`, under any convention, the letters A to Z count as the same as a to z. It's off unless you ask for it.
+
+```stet
+const names: List<wordsplit.Candidate> = [
+  wordsplit.Candidate { word: "README.md" },
+  wordsplit.Candidate { word: "report.txt" },
+]
+
+expect wordsplit.tab("type rea", 8, :windows, names, ignore_case: true).completion.line == "type reaDME.md "
+expect wordsplit.tab("type re", 7, :windows, names, ignore_case: true).completion.line == "type report.txt "
+```
+
+- **The right case wins.** If any candidates begin with the prefix byte for byte, Tab does just what it does without the option. Otherwise the matches are those that begin with it, ignoring case. Only if there's still none is what follows the first `=` tried, in the same two steps.
+- Matches are reported as they were given, and those that differ only in case are separate.
+- Matches that were found by ignoring case extend the word to the longest beginning that they share, ignoring case. What's added is spelled as in the first of them, and what was typed keeps its case. With `README` and `Readme`, `cat r|` gives `cat rEADME|`.
+- Matches in the right case extend it only as far as they agree byte for byte. So with those two, `cat R|` doesn't change. If it became `cat README|`, the next Tab would choose that file.
+
+The option has two limits:
+- **It knows only A to Z.** Every other character is compared exactly, so `é` doesn't match `École`.
+- **It's only for names whose case doesn't matter,** since the word keeps the case that was typed. Where case does matter, `reaDME.md` isn't the file `README.md`. There, pass the match to `complete`, which writes it as it was given.
+
 ## Completing in a line with an unclosed quote
 A line can't say which of its quotes is the stray one. A quote out of place is easy to see and mend, but lost text isn't, so in a line that has an unclosed quote anywhere, `complete` follows one rule:
 - The cursor's whole word is replaced only if its own quotes are all closed and it has no blank after the cursor. A quoted or escaped blank counts.
@@ -105,7 +127,7 @@ expect wordsplit.complete(`cp "my fi "other`, 9, "my file", :posix).line == `cp 
 ```
 
 ## What's proved
-For every input, under each convention. The claims are in wordsplit.stet and proved.stet.
+For every input, under each convention, and for Tab with `ignore_case` on or off. The claims are in wordsplit.stet and proved.stet.
 - **Joining.** Splitting a joined list succeeds and returns the same list, empty words included.
 - **Splitting.** A line's words, their spans, and whether and why it's incomplete are those of the grammar in grammar.stet, which doesn't use the reader's tables. In it, pieces that touch are one word, and only an unquoted blank ends one. This covers the words of an unfinished line too.
 - **An incomplete line.** The reported mark opens a quote that nothing after it closes. A reported backslash is the line's last byte.
@@ -115,7 +137,7 @@ For every input, under each convention. The claims are in wordsplit.stet and pro
 - **The words after a completion,** as splitting finds them, are unchanged in a line with no unclosed quote, and wherever the rule above replaces the whole word. Anywhere else, a completion deletes nothing after the cursor but the mark of the cursor's quote, if that's right at it. What's kept is read as it would be on its own.
 - **A line with an unclosed quote.** A completion never deletes a blank that's after the cursor, or anything beyond that blank. If the cursor is in a quote and a blank comes next, the later words are those of the rest of the line, and no quote is left open unless that rest has its own.
 - **Tab's matches** are exactly those described above, in that order and with those kinds. `tab` fails only for a bad cursor, and always for one. Its `replaced` and `inserted` give its new line.
-- **Tab does its job.** Between words and at the end of one as splitting finds it, unless that's after half an escape, a done word reads back exactly, with its quote closed. With any other matches, the prefix is extended to their longest shared beginning.
+- **Tab does its job.** Between words and at the end of one as splitting finds it, unless that's after half an escape, a done word reads back as its match, with its quote closed. That's exact, apart from anything kept up to an `=` and, if the match was found by ignoring case, the case of the letters that were typed. With any other matches, the prefix is extended to their longest shared beginning as described above, and what's added is spelled as in the first.
 - **Tab takes nothing away.** The text before the word and after the cursor is all still there, and the word up to the new cursor begins with the old prefix. Under `:posix`, the new line is the old one with text added at the cursor, and perhaps a space at its end.
 - **Tab doesn't choose.** Unless the word is done, a second Tab finds the same matches, and changes neither the line nor the cursor.
 - **Tab in a finished line** changes no other word, the cursor's whole word only grows, and the line stays finished.
@@ -127,4 +149,4 @@ For every input, under each convention. The claims are in wordsplit.stet and pro
 - How a word is written: when it's left bare, which quote a completion uses, and when a space follows it. A real `sh` reads back what's joined and completed under `:posix`, with each ASCII character but NUL.
 - Where Tab won't edit, and that it does edit before a quoted blank in a line with an unclosed quote. Also where it leaves the cursor, that the quote of a word that isn't done stays as it was, and when a space follows. These are tried at each cursor of every line of up to four of those characters, and on generated lines.
 - Which characters Tab escapes, and how. A real `sh` reads back what it writes under `:posix`, in each kind of quote and outside one.
-- Lines of a million words, and a million candidates. Each call takes time and memory in proportion to the line and the candidates.
+- Lines of a million words, and a million candidates with `ignore_case` on and off. Each call takes time and memory in proportion to the line and the candidates.
