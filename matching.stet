@@ -97,7 +97,6 @@ fn find_beginning(typed: Str, candidates: [Candidate], any_case: Bool) -> Found 
   shared = shared_beginning(matches, any_case)
   prove all_begin_with(matches, typed, any_case)
   prove begins_with(shared, typed, any_case)
-  proof ends_at_a_boundary(shared, any_case)
   Found { matches, addition: shared[typed.size..] }
 }
 
@@ -137,15 +136,7 @@ fn shared_beginning(matches: [Candidate], any_case: Bool) -> Str {
 
   first: Str = matches[0].word
   var size = first.size
-  for at, each in matches {
-    invariant 0 <= size <= first.size
-      and all_begin_with(matches[..at], first.bytes[..size], any_case)
-    invariant every other: Str {
-      if all_begin_with(matches, other, any_case) { other.size <= size }
-    }
-
-    size = shared_size(first.bytes[..size], each.word, any_case)
-  }
+  for each in matches { size = shared_size(first.bytes[..size], each.word, any_case) }
 
   proof ends_at_a_boundary(first, any_case)
   while not first.is_boundary(size) { size -= 1 }

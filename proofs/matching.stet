@@ -7,7 +7,6 @@ proof fn ends_at_a_boundary(word: Str, any_case: Bool) {
   claim every text: Str {
     if begins_with(word, text, any_case) { word.is_boundary(text.size) }
   } by {
-    utf8_match(word, text, 0)
     utf8_match(word.lower_ascii(), text.lower_ascii(), 0)
   }
 }
@@ -31,15 +30,12 @@ pub proof fn nothing_more_is_found(
 
   claim second.matches == first.matches and second.addition.is_empty()
 
-  if not first.matches.is_empty() { prove has_word(candidates, first.matches[0].word) }
-
   // The prefix and the longer one are cut at the same =, or neither is.
   prove retyped == typed + first.addition.bytes
   prove is_any_case(retyped, candidates, ignore_case) == any_case
   same_candidates_begin(typed, retyped, candidates, any_case)
   if not first.matches.is_empty() {
     shared = retyped + second.addition.bytes
-    prove is_utf8(shared) and shared.size <= first.matches[0].word.size
     prove second.matches == first.matches
     is_no_longer(shared, retyped, first.matches, any_case)
   }
