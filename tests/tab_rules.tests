@@ -36,14 +36,17 @@ fn plain_search(prefix: Str, candidates: [Candidate], ignore_case: Bool) -> (Lis
 fn plain_find(prefix: Str, candidates: [Candidate], ignore_case: Bool) -> (List<Candidate>, Text) {
   (matches, kept) = plain_search(prefix, candidates, ignore_case)
   first = matches.first() else return ([], prefix)
-  var longest: Text = prefix
-  for size in cursors(first.word).filter(size => size > prefix.size - kept) {
-    word = prefix + first.word[prefix.size - kept..size]
-    is_shared = plain_matches(first.word[..size], matches, ignore_case) == matches
-    if is_shared and plain_search(word, candidates, ignore_case).0 == matches { longest = word }
+  begun = prefix.size - kept
+  for size in cursors(first.word).filter(size => size > begun).reversed() {
+    word = prefix + first.word[begun..size]
+    shared = compared(first.word[..size], ignore_case)
+    if matches.all(other => compared(other.word, ignore_case).starts_with(shared))
+        and plain_search(word, candidates, ignore_case).0 == matches {
+      return (matches, word)
+    }
   }
 
-  (matches, longest)
+  (matches, prefix)
 }
 
 // Outside single quotes, one more backslash only adds to the word if it finishes an escape.
