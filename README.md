@@ -127,26 +127,42 @@ expect wordsplit.complete(`cp "my fi "other`, 9, "my file", :posix).line == `cp 
 ```
 
 ## What's proved
-For every input, under each convention, and for Tab with `ignore_case` on or off. The claims are in wordsplit.stet and proved.stet.
-- **Joining.** Splitting a joined list succeeds and returns the same list, empty words included.
-- **Splitting.** A line's words, their spans, and whether and why it's incomplete are those of the grammar in grammar.stet, which doesn't use the reader's tables. In it, pieces that touch are one word, and only an unquoted blank ends one. This covers the words of an unfinished line too.
-- **An incomplete line.** The reported mark opens a quote that nothing after it closes. A reported backslash is the line's last byte.
-- **The map.** Each byte of a word is the line's byte at the position in `sources`. Those positions rise, and lie inside the word's span. Spans are in order, don't touch, and don't cut a character.
-- **The cursor.** `locate` and `complete` fail only for a cursor that's outside the line or inside a character, and always for one. `locate` gives the word of `parse_partial` that touches the cursor, if there is one, and counts those that end before it. Its prefix and quote are what splitting finds in the text before the cursor, apart from the halved run above. That quote opens inside the word. The word begins with the prefix, except under `:windows` when the cursor is inside a run of backslashes, or between a backslash and the mark that it escapes.
-- **A completion.** The new line has the same earlier words and then exactly the chosen one, with the cursor at its end and outside any quote. `replaced` and `inserted` give that same line. The text before the word stays as it was typed. A finished line stays finished.
-- **The words after a completion,** as splitting finds them, are unchanged in a line with no unclosed quote, and wherever the rule above replaces the whole word. Anywhere else, a completion deletes nothing after the cursor but the mark of the cursor's quote, if that's right at it. What's kept is read as it would be on its own.
-- **A line with an unclosed quote.** A completion never deletes a blank that's after the cursor, or anything beyond that blank. If the cursor is in a quote and a blank comes next, the later words are those of the rest of the line, and no quote is left open unless that rest has its own.
-- **Tab's matches** are exactly those described above, in that order and with those kinds. `tab` fails only for a bad cursor, and always for one. Its `replaced` and `inserted` give its new line.
-- **Tab does its job.** Between words and at the end of one as splitting finds it, unless that's after half an escape, a done word reads back as its match, with its quote closed. That's exact, apart from anything kept up to an `=` and, if the match was found by ignoring case, the case of the letters that were typed. With any other matches, the prefix is extended to their longest shared beginning as described above, and what's added is spelled as in the first.
-- **Tab takes nothing away.** The text before the word and after the cursor is all still there, and the word up to the new cursor begins with the old prefix. Under `:posix`, the new line is the old one with text added at the cursor, and perhaps a space at its end.
+These rules hold for every input, under each convention, and for Tab with `ignore_case` on or off. The claims are in wordsplit.stet and proved.stet.
+
+Wherever a rule speaks of words, it means the words that this package finds. They may not be the ones that the user meant, if quote marks have paired up by accident. Nor is it proved that a real shell, or Windows, reads the same words.
+
+No call panics. `locate`, `complete` and `tab` fail if the cursor is outside the line or inside a character, and never otherwise. The edit that `complete` or `tab` reports, as `replaced` and `inserted`, gives its new line.
+
+### Splitting and joining
+- **A joined list splits back** into the same list, empty words included.
+- **Every line is split by the grammar** in grammar.stet, which is written apart from the code. In it, pieces that touch are one word, and only an unquoted blank ends one. It settles the words, their spans, and whether and why the line is incomplete.
+- **An incomplete line is reported at the right place:** the mark that opens the unclosed quote, or the backslash that ends the line.
+- **The map is true.** Each byte of a word is the line's byte at the position in `sources`. Those positions rise, and lie inside the word's span. Spans are in order, don't touch, and don't cut a character.
+
+### The cursor
+- **`locate` gives the word that touches the cursor,** if there is one. Its `index` is the number of words that end before the cursor.
+- **The prefix and the quote come from splitting the text before the cursor,** except that Windows backslashes before a `"` are halved as described above. The quote opens inside the cursor's word.
+- **The word begins with the prefix.** The exception is under `:windows`, with the cursor inside a run of backslashes, or between a backslash and the mark that it escapes.
+
+### `complete`
+- **The chosen word reads back exactly,** with the cursor at its end and outside any quote.
+- **What's before that word stays** as it was typed, and has the same words.
+- **In a line with no unclosed quote, no other word changes,** and a finished line stays finished.
+- **In a line with an unclosed quote, it follows the rule above.** Where it replaces the whole word, no other word changes. Otherwise it deletes nothing after the cursor but a closing mark that's right at it. So it never deletes a blank that's after the cursor, or anything beyond that blank.
+- **What's kept after the new word is read as if it were a line of its own.** So completing `cp "my f| "old files"` leaves `old files` as one word, and no quote open.
+
+### Tab
+- **The matches are exactly those described above,** in that order and with those kinds.
+- **Tab adds what the matches share,** as described above, and spells it as the first match does. This is proved between words and at the end of one, except after half a POSIX escape.
+- **In those places, a done word reads back as its match,** with its quote closed. It can differ in two ways: it keeps what was typed up to an `=`, and if case was ignored, the typed letters keep their case.
+- **Tab takes nothing away.** The text before the word and after the cursor is all still there, and the word up to the new cursor begins with the old prefix. Under `:posix`, Tab only adds text at the cursor, and perhaps a space at the end of the line.
 - **Tab doesn't choose.** Unless the word is done, a second Tab finds the same matches, and changes neither the line nor the cursor.
-- **Tab in a finished line** changes no other word, the cursor's whole word only grows, and the line stays finished.
-- No call panics.
+- **In a finished line, Tab changes no other word.** The cursor's word only grows, and the line stays finished. In a line with an unclosed quote, the text after the cursor may split into other words than it did.
 
 ## What's only tested
 - That the grammar is the conventions that people know. `:posix` splitting is compared with Stet's shlex, and `:windows` is checked against Microsoft's documented examples, and not on Windows itself. All three are compared with a plain model on generated lines, and on every line of up to six characters drawn from a letter, a space, a line feed, a backslash and the two quotes.
 - Which byte the map names where several equal ones would do, as with halved backslashes and doubled marks. The same model checks that.
 - How a word is written: when it's left bare, which quote a completion uses, and when a space follows it. A real `sh` reads back what's joined and completed under `:posix`, with each ASCII character but NUL.
 - Where Tab won't edit, and that it does edit before a quoted blank in a line with an unclosed quote. Also where it leaves the cursor, that the quote of a word that isn't done stays as it was, and when a space follows. These are tried at each cursor of every line of up to four of those characters, and on generated lines.
-- Which characters Tab escapes, and how. A real `sh` reads back what it writes under `:posix`, in each kind of quote and outside one.
+- Which characters Tab escapes, and how. A real `sh` reads back the words that Tab writes from their first character under `:posix`, in each kind of quote and outside one. It may not if the user typed part of the word: `cat "$|` with the file `$(date)` gives `cat "$(date)" |`, and a shell would run that command.
 - Lines of a million words, and a million candidates with `ignore_case` on and off. Each call takes time and memory in proportion to the line and the candidates.
