@@ -1,8 +1,5 @@
 # Notes
 
-## Open questions about the spec
-Should Tab ignore case in what it adds, when the matches have the case that I typed? The ticket for ignoring case says so, but that breaks rule 10. With `README` and `Readme`, `cat R|` would become `cat README|`. The right case wins, so a second Tab would finish that word, though I never chose it. Rule 10 is kept: there Tab adds only what the matches share byte for byte, and `cat R|` stays as it is.
-
 ## Rules that must always hold
 1. Joining any list of words and splitting it again gives me the same list, empty words included.
 2. Pieces that touch are one word, quoted or not, and only an unquoted blank separates words.
