@@ -62,6 +62,32 @@ test "only what's added is escaped, so a shell still expands a $ that was typed"
   expect tabbed("cat |", [file("$HOME")]) == `cat \$HOME |`
 }
 
+test "after something that a shell would obey, Tab only reports the matches" {
+  (drawn, name) = each(
+    (`cat "$|`, "$(touch ran)"),
+    ("rm *|", "*.txt"),
+    ("cat Q&|", "Q&A.txt"),
+    ("cat #|", "#notes#"),
+    (`cat "Hello!|`, "Hello!World.txt"),
+    (`cd ${HOME}/|`, `${HOME}/notes`),
+  )
+  expect matches(drawn, [file(name), file("a.txt")]) == [file(name)]
+  expect tabbed(drawn, [file(name), file("a.txt")]) == drawn
+}
+
+test "Tab still edits if that's escaped or quoted, in another word, or under another convention" {
+  expect tabbed(`cat Q\&|`, [file("Q&A.txt")]) == `cat Q\&A.txt |`
+  expect tabbed(`cat "Q&|`, [file("Q&A.txt")]) == `cat "Q&A.txt" |`
+  expect tabbed("cat '$|", [file("$(touch ran)")]) == "cat '$(touch ran)' |"
+  expect tabbed("ls *; cat Q|", [file("Q&A.txt")]) == `ls *; cat Q\&A.txt |`
+  expect tabbed("cat Q&|", [file("Q&A.txt")], each(:windows, :doubled)) == "cat Q&A.txt |"
+}
+
+test "a variable's name doesn't stop Tab, and nor does a # inside a word" {
+  expect tabbed("cd $HOME/Doc|", [folder("$HOME/Documents/")]) == "cd $HOME/Documents/|"
+  expect tabbed("cd C#|", [folder("C#/")]) == "cd C#/|"
+}
+
 test "an = is left bare only in an option" {
   expect tabbed("tar --fi|", [folder("--file=")]) == "tar --file=|"
   expect tabbed("tar |", [folder("--file=")]) == "tar --file=|"
