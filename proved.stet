@@ -6,6 +6,7 @@ import ./matching
 import ./meaning
 import ./positions
 import ./reader
+import ./shell
 import ./tab_key
 import ./wordsplit {
   Candidate, Convention, Incomplete, Location, Partial, complete, join, locate, parse_partial,
@@ -295,7 +296,23 @@ pub proof fn a_second_tab_changes_nothing(
   }
 }
 
-// A Tab that never edited would keep the three laws above, so this says that it does its job.
+// Whatever Tab added to a pattern, a command or an expansion would become part of it, and whoever
+// named the file would choose what a shell does.
+pub proof fn tab_never_adds_to_shell_syntax(
+  line: Str,
+  cursor: Int,
+  candidates: [Candidate],
+  ignore_case: Bool,
+) {
+  claim if locate(line, cursor, :posix) returns here
+      and tab(line, cursor, :posix, candidates, ignore_case) returns pressed
+      and here.word is some(word)
+      and shell.has_syntax(line.bytes[word.span.start..cursor]) {
+    pressed.completion.line == line and pressed.completion.cursor == cursor
+  }
+}
+
+// A Tab that never edited would keep the four laws above, so this says that it does its job.
 pub proof fn tab_writes_what_the_matches_share(
   line: Str,
   cursor: Int,

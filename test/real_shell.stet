@@ -1,6 +1,7 @@
 // Checks that a real shell reads the words that the package writes under the POSIX convention.
 
 import exec { any_argument }
+import io
 import wordsplit { Candidate }
 
 // Every ASCII character but NUL, alone and around the characters that quoting treats specially.
@@ -27,6 +28,50 @@ fn tabbed(opening: Str, words: [Text]) -> Text {
     .join("")
 }
 
+// Every two printable characters, in each kind of quote and outside one. A shell is meant to expand
+// a ~ or a variable that the user began, so those are left out. So is /, or a line that went wrong
+// could write outside the test's folder.
+fn beginnings() -> List<Text> {
+  keys = [""] + List.filled_by(94, n => "{Char(u8('!' + n))}").filter(key => key is not "~" | "/")
+  pairs = keys
+    .flat_map(first => keys.map(second => first + second))
+    .filter(pair => not (pair.get(0) == '$' and pair.get(1) is some('a'..='z' | 'A'..='Z' | '_')))
+  ["", "'", `"`].flat_map(opening => pairs.map(pair => opening + pair))
+}
+
+// Each word that Tab finishes from one of those beginnings, as it's written.
+fn finished_words() -> List<Text> {
+  var written = List<Text>()
+  for begun in beginnings() {
+    prefix = wordsplit.locate(begun, begun.size, :posix).prefix
+    for ending in ["", "a", "(echo a)", "\{a,b}]"] {
+      candidates = [Candidate { word: prefix + ending }]
+      line = wordsplit.tab(begun, begun.size, :posix, candidates).completion.line
+      if line != begun { written.push(line) }
+    }
+  }
+
+  written
+}
+
+// Returns the first written word that the shell reads in another way than the package does.
+fn first_misread(shell: exec.Command, written: [Text]) -> Text? {
+  script = written.map(word => `printf '%s\0' ` + word + "\n").join("")
+  printed = io.with_temp_folder(folder => {
+    // A pattern only shows if a file matches it.
+    for name in ["a", "aa"] { io.save("{folder}/{name}", "") }
+    options = exec.Start { folder, input_permit: exec.any_input() }
+    exec.run(shell, options, timeout: 120s, input: script.bytes).unchecked_output.utf8_lossy()
+  })
+
+  read = printed.split('\u{0}').list()
+  for at, word in written {
+    if read.get(at) != wordsplit.split(word, :posix)[0] { return word }
+  }
+
+  none
+}
+
 fn main() -> u8 {
   words = awkward_words()
   joined = wordsplit.join(words.map(word => word[..]), :posix)
@@ -36,6 +81,11 @@ fn main() -> u8 {
       Log.line("the shell read other words from {line}")
       return 1
     }
+  }
+
+  if first_misread("sh", finished_words()) is some(word) {
+    Log.line("sh read another word from {word}")
+    return 1
   }
 
   0
