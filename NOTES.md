@@ -14,6 +14,7 @@
 11. In a finished line, Tab changes no other word, and the line stays finished.
 12. Tab ignores case only when it's asked to. With that option off, it compares byte for byte.
 13. With it on, a word that Tab finishes reads back as its match, apart from the case of the letters that I typed and anything kept up to an `=`.
+14. Under `:posix`, `sh` reads an argument that Tab finishes as this package does, apart from a `~` or a variable that I began. That assumes plain other words and no control characters.
 
 ## Other rules
 - There are three conventions: a POSIX shell's, the Microsoft C runtime's, and one with doubled marks and no backslash escapes.
@@ -34,4 +35,5 @@
 - A candidate that's given twice has the place among the matches where it was first given.
 - The characters that Tab won't cut are Unicode code points, as for a cursor. It can stop between a letter and a combining accent.
 - A POSIX backslash and line feed that touch the end of a word are part of that word, so Tab doesn't edit just before them. Where Tab begins a new word just before them, it puts a space after the cursor, so that the word doesn't join the next line's.
+- A POSIX backslash in double quotes doesn't escape a `!`, so Tab only reports the matches after `"a\!`.
 - When Tab moves the cursor past a closing mark that I typed, its edit replaces that mark and writes it again. When Tab changes nothing, its edit is an empty one at the cursor.

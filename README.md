@@ -77,7 +77,17 @@ The addition goes at the cursor, escaped as its place needs. There are two excep
 
 Tab has two limits:
 - **It won't edit inside a word.** It edits between words and at the end of one, which includes just inside its closing mark. In a line with an unclosed quote, a quoted blank right after the cursor, or right after that mark, counts as the end too. Anywhere else, as in `cp m|y x`, or right after half a POSIX escape, as in `cp my\|`, it only reports the matches. That includes `cp "my fi| "other`, whose marks have paired up by accident.
-- **A shell still expands a `$` or `~` that the user typed.** Tab escapes only what it adds. So `cat $H|` with the file `$HOME` gives `cat $HOME |`, which a shell won't read as that file's name. Use `complete` where the whole word has to be literal.
+- **Under `:posix`, it won't add to what a shell would obey.** The next section has the rule.
+
+### What a shell would obey
+Tab escapes only what it adds. After a typed `*` or `$`, a file's name would become part of a pattern or a command, as in `rm *.txt` or `cat "$(touch ran)"`. So under `:posix`, Tab only reports the matches if the cursor's word has one of these, unescaped, before the cursor:
+- Outside quotes: any of `*?[{()<>&;|`, or a `#` that begins the word.
+- Outside single quotes: a backtick, a `!`, or a `$` that isn't followed at once, before the cursor, by an ASCII letter or `_`.
+
+So `cat Q&|` stays as it is, while `cat Q\&|` and `cat "Q&|` are completed. The rule has three limits:
+- **It stops some harmless lines.** `cd ${HOME}/|` stops Tab too, though `cd $HOME/|` doesn't.
+- **Other words aren't looked at.** One of them can change how a shell reads this one, as in `eval cat a|`.
+- **A typed `~` or `$HOME` is still expanded.** So `cat $H|` with the file `$HOME` gives `cat $HOME |`, which a shell won't read as that file's name. Use `complete` where the whole word has to be literal.
 
 ### Ignoring case
 With `ignore_case: true`, under any convention, the letters A to Z count as the same as a to z. It's off unless you ask for it.
@@ -153,8 +163,9 @@ No call panics. `locate`, `complete` and `tab` fail if the cursor is outside the
 
 ### Tab
 - **The matches are exactly those described above,** in that order and with those kinds.
-- **Tab adds what the matches share,** as described above, and spells it as the first match does. This is proved between words and at the end of one, except after half a POSIX escape.
+- **Tab adds what the matches share,** as described above, and spells it as the first match does. This is proved between words and at the end of one, except after half a POSIX escape or what a shell would obey.
 - **In those places, a done word reads back as its match,** with its quote closed. It can differ in two ways: it keeps what was typed up to an `=`, and if case was ignored, the typed letters keep their case.
+- **Tab never adds to what a shell would obey,** as listed above. It leaves the line and the cursor as they were.
 - **Tab takes nothing away.** The text before the word and after the cursor is all still there, and the word up to the new cursor begins with the old prefix. Under `:posix`, Tab only adds text at the cursor, and perhaps a space at the end of the line.
 - **Tab doesn't choose.** Unless the word is done, a second Tab finds the same matches, and changes neither the line nor the cursor.
 - **In a finished line, Tab changes no other word.** The cursor's word only grows, and the line stays finished. In a line with an unclosed quote, the text after the cursor may split into other words than it did.
@@ -163,6 +174,6 @@ No call panics. `locate`, `complete` and `tab` fail if the cursor is outside the
 - That the grammar is the conventions that people know. `:posix` splitting is compared with Stet's shlex, and `:windows` is checked against Microsoft's documented examples, and not on Windows itself. All three are compared with a plain model on generated lines, and on every line of up to six characters drawn from a letter, a space, a line feed, a backslash and the two quotes.
 - Which byte the map names where several equal ones would do, as with halved backslashes and doubled marks. The same model checks that.
 - How a word is written: when it's left bare, which quote a completion uses, and when a space follows it. A real `sh` reads back what's joined and completed under `:posix`, with each ASCII character but NUL.
-- Where Tab won't edit, and that it does edit before a quoted blank in a line with an unclosed quote. Also where it leaves the cursor, that the quote of a word that isn't done stays as it was, and when a space follows. These are tried at each cursor of every line of up to four of those characters, and on generated lines.
-- Which characters Tab escapes, and how. A real `sh` reads back the words that Tab writes from their first character under `:posix`, in each kind of quote and outside one. It may not if the user typed part of the word: `cat "$|` with the file `$(date)` gives `cat "$(date)" |`, and a shell would run that command.
+- Where else Tab won't edit, and that it does edit before a quoted blank in a line with an unclosed quote. Also where it leaves the cursor, that the quote of a word that isn't done stays as it was, and when a space follows. These are tried at each cursor of every line of up to four of those characters, and on generated lines.
+- Which characters Tab escapes, and how. A real `sh` reads back the words that Tab writes from their first character under `:posix`, in each kind of quote and outside one. It also reads back those that Tab finishes after any two printable characters, apart from `/`, `~` and a variable.
 - Lines of a million words, and a million candidates with `ignore_case` on and off. Each call takes time and memory in proportion to the line and the candidates.

@@ -1,6 +1,8 @@
 // What a real POSIX shell would obey in a word, though this package reads it as ordinary text.
 
+import ./conventions { Place }
 import ./meaning { reading }
+import ./positions
 
 // Whether a shell would obey the byte at `at`, in what's been typed of a word. README.md has the
 // rule. A `~` and a `$` that begins a variable's name are left out, since the user means those.
@@ -27,4 +29,39 @@ spec fn is_syntax_at(typed: [u8], at: Int) -> Bool {
 
 pub spec fn has_syntax(typed: [u8]) -> Bool {
   any at in 0..typed.size { is_syntax_at(typed, at) }
+}
+
+// `typed` is the start of one word, with its quotes and escapes.
+pub fn would_obey(typed: [u8]) -> Bool {
+  claim result == has_syntax(typed)
+
+  var place: Place = :between_words, is_escaped = false
+  for at, byte in typed {
+    invariant place == reading(typed[..at], :posix).place
+    invariant is_escaped == (reading(typed[..at], :posix).held > 0)
+    invariant every earlier in 0..at { not is_syntax_at(typed, earlier) }
+
+    proof positions.one_more_byte(typed, at, :posix)
+    (action, next) = conventions.interpret(:posix, place, is_escaped, byte)
+    is_obeyed = action is :literal and is_special(place, byte, at == 0, typed.get(at + 1))
+    prove is_obeyed == is_syntax_at(typed, at)
+    if is_obeyed { return true }
+    place = next
+    is_escaped = action is :hold
+  }
+
+  false
+}
+
+// Whether a byte that isn't escaped means something to a shell.
+fn is_special(place: Place, byte: u8, is_first: Bool, next: u8?) -> Bool {
+  if place is :quoted(:single) { return false }
+
+  match byte {
+    '`' | '!' => true
+    '$' => not (next is some(name) and (name.is_letter() or name == '_'))
+    '*' | '?' | '[' | '{' | '(' | ')' | '<' | '>' | '&' | ';' | '|' => place is not :quoted(_)
+    '#' => is_first
+    else => false
+  }
 }

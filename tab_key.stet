@@ -8,6 +8,7 @@ import ./matching { Candidate, Found }
 import ./meaning { reading }
 import ./positions
 import ./reader { Span }
+import ./shell
 import ./writer
 
 pub data Tab {
@@ -50,9 +51,19 @@ spec fn is_blank_or_end(line: [u8], at: Int, convention: Convention) -> Bool {
   at == line.size or 0 <= at < line.size and conventions.is_blank(convention, line[at])
 }
 
-// Whether the cursor is between words or at the end of one, and not after half an escape.
+// Whether the cursor's word has something before the cursor that a real shell would obey.
+spec fn follows_syntax(here: Location, line: [u8], cursor: Int, convention: Convention) -> Bool {
+  convention is :posix
+    and here.word is some(word)
+    and word.span.start <= cursor <= line.size
+    and shell.has_syntax(line[word.span.start..cursor])
+}
+
+// Whether the cursor is between words or at the end of one, and not after half an escape or a
+// shell's syntax.
 pub spec fn is_at_end(here: Location, line: [u8], cursor: Int, convention: Convention) -> Bool {
   0 <= cursor <= line.size
+    and not follows_syntax(here, line, cursor, convention)
     and (convention is not :posix or reading(line[..cursor], convention).held == 0)
     and if here.word is some(word) { word.span.end == editor.past_mark(line, cursor, here.quote) }
 }
@@ -119,6 +130,7 @@ pub fn press(
     spec found = matching.find(here.prefix, candidates, ignore_case)
     spec is_wanted = found.is_done() or not found.addition.is_empty()
     spec extends = is_wanted
+      and not follows_syntax(here, line, cursor, convention)
       and is_edge(here, line, cursor, convention)
       and is_extended(result.completion, line, cursor, here, found, convention)
     spec stays = not (is_wanted and is_at_end(here, line, cursor, convention))
@@ -186,6 +198,7 @@ fn extend_word(
 fn can_edit(line: Str, cursor: Size, here: Location, convention: Convention) -> Bool {
   proved require editor.is_cursor(line, cursor) and is_location(here, line, cursor, convention)
   claim if result { is_edge(here, line, cursor, convention) }
+  claim if follows_syntax(here, line, cursor, convention) { not result }
   claim if is_at_end(here, line, cursor, convention) { result }
 
   proof posix_holds_an_odd_run(line.bytes[..cursor], editor.final_backslashes(line[..cursor]))
@@ -196,6 +209,10 @@ fn can_edit(line: Str, cursor: Size, here: Location, convention: Convention) -> 
 
   proof edges(here, line, cursor, convention)
   word = here.word else return true
+
+  // A shell would take what was added as more of a pattern, a command or an expansion.
+  if convention is :posix and shell.would_obey(line.bytes[word.span.start..cursor]) { return false }
+
   open = here.quote else return word.span.end == cursor
   end = cursor + Int(line.get(cursor) == open.mark.byte)
   if word.span.end == end { return true }

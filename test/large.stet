@@ -55,6 +55,13 @@ fn tabs_in_a_long_line(opening: Str, convention: Convention) -> Bool {
   wordsplit.split(pressed.completion.line, convention)[count] == word
 }
 
+// Only the last of the dollars isn't a variable's.
+fn stops_after_a_long_word() -> Bool {
+  line = "$a".repeat(count) + "$"
+  pressed = wordsplit.tab(line, line.size, :posix, [Candidate { word: line + "(a)" }])
+  pressed.matches.size == 1 and pressed.completion.line == line
+}
+
 fn main() -> u8 {
   backslashes = `\`.repeat(count) + `"` + `\`.repeat(count)
   quotes = `'"`.repeat(count)
@@ -84,6 +91,11 @@ fn main() -> u8 {
       Log.line("Tab went wrong in a large line under {convention.name}")
       return 1
     }
+  }
+
+  if not stops_after_a_long_word() {
+    Log.line("Tab added to a shell's syntax in a long word")
+    return 1
   }
 
   if not halves_a_long_run() {

@@ -13,15 +13,18 @@ pub table Key | typed: Str {
   tab         | "\t"
   enter       | "\r"
   backtick    | "`"
+  bang        | "!"
+  star        | "*"
+  hash        | "#"
 }
 
 pub fn typed(keys: [Key]) -> Text { keys.map(key => key.typed).join("") }
 
-// Every text of up to `longest` characters, drawn from the first six keys.
-pub fn short_texts(longest: Size) -> List<Text> {
+// Every text of up to `longest` characters, drawn from `keys`.
+pub fn short_texts(longest: Size, keys: [Key] = Key.all[..6]) -> List<Text> {
   var all: List<Text> = [""], latest: List<Text> = [""]
   for _ in 0..longest {
-    latest = latest.flat_map(text => Key.all[..6].map(key => "{text}{key.typed}"))
+    latest = latest.flat_map(text => keys.map(key => "{text}{key.typed}"))
     all.extend(latest)
   }
 

@@ -56,11 +56,26 @@ fn is_after_half_escape(before: Str) -> Bool {
     and locate(before + `\`, before.size + 1, :posix).prefix != here.prefix
 }
 
+// Whether a shell would obey any of what's been typed of a POSIX word.
+fn has_shell_syntax(begun: Str) -> Bool {
+  begun.starts_with("#") or cursors(begun).any(at => {
+    byte = begun.get(at) else return false
+    mark = locate(begun, at, :posix).quote?.mark
+    is_escaped = is_after_half_escape(begun[..at]) and (mark is none or byte != '!')
+    is_name = begun.get(at + 1) is some(next) and (next.is_letter() or next == '_')
+    not is_escaped
+      and (mark is none and `*?[{()<>&;|`.has(byte)
+        or mark != :single and ("`!".has(byte) or byte == '$' and not is_name))
+  })
+}
+
 fn is_place_to_edit(line: Str, cursor: Int, convention: Convention) -> Bool {
   if convention is :posix and is_after_half_escape(line[..cursor]) { return false }
 
   here = locate(line, cursor, convention)
   word = here.word else return true
+  if convention is :posix and has_shell_syntax(line[word.span.start..cursor]) { return false }
+
   tail = line[cursor..word.span.end]
   open = here.quote else return tail.is_empty()
   rest = tail.trim_prefix(line[open.at..open.at + 1])
@@ -162,6 +177,20 @@ test "the rules hold at each cursor of every short line" {
   convention = each(Convention.all)
   ending = Candidate { word: each("b", "", `"é '\`), kind: each(Kind.all) }
   for line in short_texts(4) { expect_rules_throughout(line, convention, [ending]) }
+}
+
+test "they hold in every short line of what a shell obeys, quoted and escaped in each way" {
+  ending = Candidate { word: each("b", ""), kind: each(Kind.all) }
+  keys: List<Key> = [:letter, :space, :single, :double, :backslash, :dollar, :bang, :star, :hash]
+  for line in short_texts(4, keys) { expect_rules_throughout(line, :posix, [ending]) }
+}
+
+test "they hold after each ASCII character" {
+  convention = each(Convention.all)
+  begun = each("", "a", "$", `\`, "'", `"`, `"$`, `"\`, "\\\n")
+  for code in 0..128 {
+    expect_rules_throughout("{begun}{Char(u8(code))}", convention, [Candidate { word: "b" }])
+  }
 }
 
 test "they hold for every short addition, in each kind of quote" {
