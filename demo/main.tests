@@ -31,3 +31,18 @@ test "the demo prints its words, completions and joined lines" {
     `doubled: say "" "it's ""C:\"""`,
   ]
 }
+
+fn shown_for_tab(line: Str, cursor: Int) -> List<Text> {
+  var stdout = FakeStdout.new()
+  with Console = edit stdout { show_tab(line, cursor) }
+  stdout.out.utf8_lossy().lines().map(shown => "{shown}")
+}
+
+test "the menu keeps the option before an =" {
+  expect shown_for_tab("sort --output=my data.txt", 15) == [
+    `sort --output=m<Tab>y data.txt`,
+    `  sort --output=m|y data.txt`,
+    `  or choose: sort '--output=my report.pdf' data.txt`,
+    `  or choose: sort '--output=my résumé.pdf' data.txt`,
+  ]
+}
