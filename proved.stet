@@ -414,3 +414,25 @@ pub proof fn a_done_word_names_its_match(
     prove is_name_as_typed(here.prefix.bytes + found.addition.bytes, only.word, here.prefix)
   }
 }
+
+// An editor puts the kept text and a match in place of the word, so together they have to hold all
+// that was typed of it. This doesn't use the rules for matching either.
+pub proof fn the_kept_text_and_a_match_begin_with_the_prefix(
+  line: Str,
+  cursor: Int,
+  convention: Convention,
+  candidates: [Candidate],
+  ignore_case: Bool,
+) {
+  claim if locate(line, cursor, convention) returns here
+      and tab(line, cursor, convention, candidates, ignore_case) returns pressed {
+    pressed.kept.bytes.is_prefix_of(here.prefix.bytes) and every offered in pressed.matches {
+      spec rest = here.prefix.bytes[pressed.kept.size..]
+      if ignore_case {
+        offered.word.bytes.starts_with_no_case_ascii(rest)
+      } else {
+        rest.is_prefix_of(offered.word.bytes)
+      }
+    }
+  }
+}

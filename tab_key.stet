@@ -16,6 +16,9 @@ pub data Tab {
   matches: List<Candidate>,
   // The new line and cursor, and the edit. If nothing changes, it's an empty edit at the cursor.
   completion: Completion,
+  // The prefix up to and including its first =, if the matches were found after that. A match then
+  // stands for only the rest of the word.
+  kept: Text = "",
 }
 
 // Whether the new line has the text before `start`, and later on it ends with `rest`.

@@ -184,10 +184,15 @@ pub fn tab(
   claim succeeds == editor.is_cursor(line, cursor)
   claim if succeeds { editor.is_edit_of(result.completion, line) }
   claim if succeeds {
-    spec typed =
-      matching.matched_part(locate(line, cursor, convention).prefix, candidates, ignore_case)
+    spec prefix = locate(line, cursor, convention).prefix
+    spec typed = matching.matched_part(prefix, candidates, ignore_case)
     spec any_case = matching.is_any_case(typed, candidates, ignore_case)
     matching.are_matches(result.matches, typed, candidates, any_case)
+      and if result.matches.is_empty() {
+        result.kept.is_empty()
+      } else {
+        result.kept.bytes + typed == prefix.bytes
+      }
   }
 
   tab_key.press(line, cursor, convention, candidates, ignore_case)

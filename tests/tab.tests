@@ -1,4 +1,4 @@
-import wordsplit { BadCursor, Candidate, Convention, Span, tab }
+import wordsplit { BadCursor, Candidate, Convention, Span, complete, tab }
 import ./lines { with_cursor }
 
 fn file(word: Str) -> Candidate { Candidate { word, kind: :final } }
@@ -41,6 +41,17 @@ test "if nothing else matches, what follows the first = does" {
   expect matches("a=b=c|", [file("cd"), file("b=ce")]) == [file("b=ce")]
   expect matches("a=b=c|", [file("cd")]) == []
   expect matches("a|=b", [file("bc")]) == []
+}
+
+test "the kept text is what comes before the part of the prefix that matched" {
+  backup = file("backup 1.tar")
+  kept = tab("tar --file=BA", 13, :posix, [backup], ignore_case: true).kept
+  expect kept == "--file="
+  expect complete("tar --file=BA", 13, kept + backup.word, :posix).line
+    == "tar '--file=backup 1.tar'"
+  expect tab(`"a b"=c=`, 8, :posix, [file("c=d")]).kept == "a b="
+  expect tab("make CC=g", 9, :posix, [file("CC=gcc"), file("go")], each(false, true)).kept == ""
+  expect tab("tar --file=zz", 13, :posix, [backup], each(false, true)).kept == ""
 }
 
 test "a cursor outside the line or inside a character is refused" {

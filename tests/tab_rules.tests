@@ -142,6 +142,7 @@ fn expect_rules(
   first = tab(line, cursor, convention, candidates, ignore_case)
   now = first.completion
   expect first.matches == matches
+  expect first.kept == prefix[..plain_search(prefix, candidates, ignore_case).1]
   expect now.line == "{line[..now.replaced.start]}{now.inserted}{line[now.replaced.end..]}"
   if not is_place_to_edit(line, cursor, convention) or (word == prefix and not is_done) {
     expect now.line == line and now.cursor == cursor
@@ -153,7 +154,7 @@ fn expect_rules(
 
   expect_not_done(line, cursor, convention, now, word)
   second = tab(now.line, now.cursor, convention, candidates, ignore_case)
-  expect second.matches == matches
+  expect second.matches == matches and second.kept == first.kept
   expect second.completion.line == now.line and second.completion.cursor == now.cursor
 }
 
