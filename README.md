@@ -39,7 +39,7 @@ demo/main.stet is a whole program to start from.
 | `quote(word, convention)`, `join(words, convention)` | Text that splits back into the word or words. |
 | `locate(line, cursor, convention)` | The `index` of the cursor's word, the `word`, its `prefix` before the cursor, and the open `quote`. |
 | `complete(line, cursor, word, convention)` | The new `line` and `cursor` with `word` in place of the cursor's word, and the same change as `replaced` and `inserted`. |
-| `tab(line, cursor, convention, candidates)` | The `matches`, and a `completion` like the one above that only adds to what was typed. Add `ignore_case: true` to match names in any case. |
+| `tab(line, cursor, convention, candidates)` | The `matches`, the `kept` text that comes before a match in the word, and a `completion` like the one above that only adds to what was typed. Add `ignore_case: true` to match names in any case. |
 
 The `prefix` is what the word would be if the line ended at the cursor, with one exception. Under `:windows`, if the cursor is right before a `"` and right after a run of backslashes of even length, the prefix has half of that run. So just inside the closing mark of `"C:\my dir\\"`, it's `C:\my dir\`.
 
@@ -59,7 +59,7 @@ Two limits matter if the line goes on to a real shell or to Windows:
 - Under `:windows`, a program's name is read like any other word, though the C runtime has no escapes there. So `"C:\dir\"p.exe a` is incomplete. That only matters for a name that has a quote in it, or a backslash before its closing quote.
 
 ## Tab
-A `Candidate` is an unquoted `word`, whose `kind` is `:final`, like a file, or `:continuing`, like a folder. The matches are those that begin with the cursor's prefix, byte for byte, in the order given, each once. One that's given both ways is continuing. If none matches and the prefix has an `=`, they're matched against what follows its first `=`.
+A `Candidate` is an unquoted `word`, whose `kind` is `:final`, like a file, or `:continuing`, like a folder. The matches are those that begin with the cursor's prefix, byte for byte, in the order given, each once. One that's given both ways is continuing. If none matches and the prefix has an `=`, they're matched against what follows its first `=`. If that finds any, the *kept text* is the prefix up to and including that `=`. Otherwise it's empty. A match stands for only what follows the kept text, so never pass one to `complete` without it.
 
 Tab extends the word to the longest beginning that all the matches share, in whole characters. The word is *done* if there's just one match and it's final. Then its quote is closed, and at the end of the line a space is added. Otherwise the quote stays as it was, with the cursor in it. But under `:windows`, the cursor goes past a closing mark that now follows a backslash.
 
@@ -109,7 +109,16 @@ expect wordsplit.tab("type re", 7, :windows, names, ignore_case: true).completio
 
 The option has two limits:
 - **It knows only A to Z.** Every other character is compared exactly, so `é` doesn't match `École`.
-- **It's only for names whose case doesn't matter,** since the word keeps the case that was typed. Where case does matter, `reaDME.md` isn't the file `README.md`. There, pass the match to `complete`, which writes it as it was given.
+- **It's only for names whose case doesn't matter,** since the word keeps the case that was typed. Where case does matter, `reaDME.md` isn't the file `README.md`. There, call `complete` with the kept text and the match together, which writes the match as it was given.
+
+```stet
+test "correcting a match's case keeps the option" {
+  backup = wordsplit.Candidate { word: "backup 1.tar" }
+  pressed = wordsplit.tab("tar --file=BA", 13, :posix, [backup], ignore_case: true)
+  word = pressed.kept + pressed.matches[0].word
+  expect wordsplit.complete("tar --file=BA", 13, word, :posix).line == "tar '--file=backup 1.tar'"
+}
+```
 
 ## Completing in a line with an unclosed quote
 A line can't say which of its quotes is the stray one. A quote out of place is easy to see and mend, but lost text isn't, so in a line that has an unclosed quote anywhere, `complete` follows one rule:
@@ -162,7 +171,7 @@ No call panics. `locate`, `complete` and `tab` fail if the cursor is outside the
 - **What's kept after the new word is read as if it were a line of its own.** So completing `cp "my f| "old files"` leaves `old files` as one word, and no quote open.
 
 ### Tab
-- **The matches are exactly those described above,** in that order and with those kinds.
+- **The matches are exactly those described above,** in that order and with those kinds. So is the kept text, and it and any match together begin with the prefix, apart from case if that's ignored.
 - **Tab adds what the matches share,** as described above, and spells it as the first match does. This is proved between words and at the end of one, except after half a POSIX escape or what a shell would obey.
 - **In those places, a done word reads back as its match,** with its quote closed. It can differ in two ways: it keeps what was typed up to an `=`, and if case was ignored, the typed letters keep their case.
 - **Tab never adds to what a shell would obey,** as listed above. It leaves the line and the cursor as they were.

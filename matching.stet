@@ -12,6 +12,8 @@ pub data Found {
   matches: List<Candidate>,
   // What all the matches have after the prefix, as the first of them spells it.
   addition: Text,
+  // What the prefix has before the part that they match.
+  kept: Text = "",
 }
 
 pub fn Found.is_done(self) -> Bool { @matches.size == 1 and @matches[0].kind is :final }
@@ -31,14 +33,19 @@ pub spec fn is_any_case(typed: [u8], candidates: [Candidate], ignore_case: Bool)
 pub fn find(prefix: Str, candidates: [Candidate], ignore_case: Bool) -> Found {
   spec part = matched_part(prefix, candidates, ignore_case)
   claim result.is_for(part, candidates, is_any_case(part, candidates, ignore_case))
-
-  found = find_right_case_first(prefix, candidates, ignore_case)
-  (_, value) = prefix.cut('=')
-  if found.matches.is_empty() and value is some(typed) {
-    find_right_case_first(typed, candidates, ignore_case)
+  claim if result.matches.is_empty() {
+    result.kept.is_empty()
   } else {
-    found
+    result.kept.bytes + part == prefix.bytes
   }
+
+  var found = find_right_case_first(prefix, candidates, ignore_case)
+  if found.matches.is_empty() and prefix.find('=') is some(at) {
+    found = find_right_case_first(prefix[at + 1..], candidates, ignore_case)
+    if not found.matches.is_empty() { found.kept = prefix[..at + 1] }
+  }
+
+  found
 }
 
 // Matches in the right case are also extended byte for byte. If `R` became `README` though `Readme`

@@ -138,7 +138,7 @@ pub fn press(
       and is_extended(result.completion, line, cursor, here, found, convention)
     spec stays = not (is_wanted and is_at_end(here, line, cursor, convention))
       and result.completion == edited(line, cursor, cursor, "")
-    result.matches == found.matches and (extends or stays)
+    result.matches == found.matches and result.kept == found.kept and (extends or stays)
   }
 
   here = editor.locate(line, cursor, convention)
@@ -146,7 +146,11 @@ pub fn press(
   found = matching.find(here.prefix, candidates, ignore_case)
   has_work = found.is_done() or not found.addition.is_empty()
   if not (has_work and can_edit(line, cursor, here, convention)) {
-    return Tab { matches: found.matches, completion: edited(line, cursor, cursor, "") }
+    return Tab {
+      matches: found.matches,
+      completion: edited(line, cursor, cursor, ""),
+      kept: found.kept,
+    }
   }
 
   var completion = extend_word(line, cursor, here, found, convention)
@@ -156,7 +160,7 @@ pub fn press(
     completion.cursor += 1
   }
 
-  Tab { matches: found.matches, completion }
+  Tab { matches: found.matches, completion, kept: found.kept }
 }
 
 fn extend_word(

@@ -30,7 +30,8 @@ fn show_tab(line: Str, cursor: Int) {
 
   // Tab doesn't choose among several matches, so an editor would offer a menu.
   for each in pressed.matches {
-    Console.print("  or choose: {wordsplit.complete(line, cursor, each.word, :posix).line}")
+    chosen = wordsplit.complete(line, cursor, pressed.kept + each.word, :posix)
+    Console.print("  or choose: {chosen.line}")
   }
 }
 
