@@ -172,8 +172,8 @@ No call panics. `locate`, `complete` and `tab` fail if the cursor is outside the
 
 ### Tab
 - **The matches are exactly those described above,** in that order and with those kinds. So is the kept text, and it and any match together begin with the prefix, apart from case if that's ignored.
-- **Tab adds what the matches share,** as described above, and spells it as the first match does. This is proved between words and at the end of one, except after half a POSIX escape or what a shell would obey.
-- **In those places, a done word reads back as its match,** with its quote closed. It can differ in two ways: it keeps what was typed up to an `=`, and if case was ignored, the typed letters keep their case.
+- **Tab adds what the matches share,** as described above, and spells it as the first match does. It does so at each place where it's said to edit, and elsewhere it changes nothing.
+- **Where it edits, a done word reads back as its match,** with its quote closed. It can differ in two ways: it keeps what was typed up to an `=`, and if case was ignored, the typed letters keep their case.
 - **Tab never adds to what a shell would obey,** as listed above. It leaves the line and the cursor as they were.
 - **Tab takes nothing away.** The text before the word and after the cursor is all still there, and the word up to the new cursor begins with the old prefix. Under `:posix`, Tab only adds text at the cursor, and perhaps a space at the end of the line.
 - **Tab doesn't choose.** Unless the word is done, a second Tab finds the same matches, and changes neither the line nor the cursor.
@@ -183,6 +183,6 @@ No call panics. `locate`, `complete` and `tab` fail if the cursor is outside the
 - That the grammar is the conventions that people know. `:posix` splitting is compared with Stet's shlex, and `:windows` is checked against Microsoft's documented examples, and not on Windows itself. All three are compared with a plain model on generated lines, and on every line of up to six characters drawn from a letter, a space, a line feed, a backslash and the two quotes.
 - Which byte the map names where several equal ones would do, as with halved backslashes and doubled marks. The same model checks that.
 - How a word is written: when it's left bare, which quote a completion uses, and when a space follows it. A real `sh` reads back what's joined and completed under `:posix`, with each ASCII character but NUL.
-- Where else Tab won't edit, and that it does edit before a quoted blank in a line with an unclosed quote. Also where it leaves the cursor, that the quote of a word that isn't done stays as it was, and when a space follows. These are tried at each cursor of every line of up to four of those characters, and on generated lines.
+- Where Tab leaves the cursor, that the quote of a word that isn't done stays as it was, and when a space follows. These are tried at each cursor of every line of up to four of those characters, and on generated lines.
 - Which characters Tab escapes, and how. A real `sh` reads back the words that Tab writes from their first character under `:posix`, in each kind of quote and outside one. It also reads back those that Tab finishes after any two printable characters, apart from `/`, `~` and a variable.
 - Lines of a million words, and a million candidates with `ignore_case` on and off. Each call takes time and memory in proportion to the line and the candidates.

@@ -322,7 +322,7 @@ pub proof fn tab_writes_what_the_matches_share(
 ) {
   claim if locate(line, cursor, convention) returns here
       and tab(line, cursor, convention, candidates, ignore_case) returns pressed
-      and tab_key.is_at_end(here, line, cursor, convention)
+      and tab_key.is_place_to_edit(here, line, cursor, convention)
       and not pressed.matches.is_empty() {
     spec now = pressed.completion
     spec typed = matching.matched_part(here.prefix, candidates, ignore_case)
@@ -346,7 +346,7 @@ pub proof fn tab_writes_what_the_matches_share(
 
   if locate(line, cursor, convention) returns here
       and tab(line, cursor, convention, candidates, ignore_case) returns pressed
-      and tab_key.is_at_end(here, line, cursor, convention)
+      and tab_key.is_place_to_edit(here, line, cursor, convention)
       and not pressed.matches.is_empty() {
     now = pressed.completion
     found = matching.find(here.prefix, candidates, ignore_case)
@@ -390,7 +390,8 @@ pub proof fn a_done_word_names_its_match(
 ) {
   claim if locate(line, cursor, convention) returns here
       and tab(line, cursor, convention, candidates, ignore_case: true) returns pressed
-      and (pressed.completion.line != line or tab_key.is_at_end(here, line, cursor, convention))
+      and (pressed.completion.line != line
+        or tab_key.is_place_to_edit(here, line, cursor, convention))
       and pressed.matches is [only]
       and only.kind is :final {
     meaning.words(pressed.completion.line, convention).get(here.index) is some(word)
@@ -399,7 +400,8 @@ pub proof fn a_done_word_names_its_match(
 
   if locate(line, cursor, convention) returns here
       and tab(line, cursor, convention, candidates, ignore_case: true) returns pressed
-      and (pressed.completion.line != line or tab_key.is_at_end(here, line, cursor, convention))
+      and (pressed.completion.line != line
+        or tab_key.is_place_to_edit(here, line, cursor, convention))
       and pressed.matches is [only]
       and only.kind is :final {
     found = matching.find(here.prefix, candidates, true)

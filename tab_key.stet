@@ -63,12 +63,23 @@ spec fn follows_syntax(here: Location, line: [u8], cursor: Int, convention: Conv
 }
 
 // Whether the cursor is between words or at the end of one, and not after half an escape or a
-// shell's syntax.
-pub spec fn is_at_end(here: Location, line: [u8], cursor: Int, convention: Convention) -> Bool {
+// shell's syntax. In a line with an unclosed quote, a quoted blank counts as the end too.
+pub spec fn is_place_to_edit(
+  here: Location,
+  line: [u8],
+  cursor: Int,
+  convention: Convention,
+) -> Bool {
+  end = editor.past_mark(line, cursor, here.quote)
+  is_at_quoted_blank = here.quote is not none
+    and line.get(end) is some(byte)
+    and conventions.is_blank(convention, byte)
   0 <= cursor <= line.size
     and not follows_syntax(here, line, cursor, convention)
     and (convention is not :posix or reading(line[..cursor], convention).held == 0)
-    and if here.word is some(word) { word.span.end == editor.past_mark(line, cursor, here.quote) }
+    and if here.word is some(word) {
+      word.span.end == end or is_at_quoted_blank and meaning.has_open_quote(line, convention)
+    }
 }
 
 // What's known of a place where Tab edits.
@@ -132,13 +143,14 @@ pub fn press(
   claim if succeeds and editor.locate(line, cursor, convention) returns here {
     spec found = matching.find(here.prefix, candidates, ignore_case)
     spec is_wanted = found.is_done() or not found.addition.is_empty()
-    spec extends = is_wanted
-      and not follows_syntax(here, line, cursor, convention)
-      and is_edge(here, line, cursor, convention)
-      and is_extended(result.completion, line, cursor, here, found, convention)
-    spec stays = not (is_wanted and is_at_end(here, line, cursor, convention))
-      and result.completion == edited(line, cursor, cursor, "")
-    result.matches == found.matches and result.kept == found.kept and (extends or stays)
+    result.matches == found.matches
+      and result.kept == found.kept
+      and if is_wanted and is_place_to_edit(here, line, cursor, convention) {
+        is_edge(here, line, cursor, convention)
+          and is_extended(result.completion, line, cursor, here, found, convention)
+      } else {
+        result.completion == edited(line, cursor, cursor, "")
+      }
   }
 
   here = editor.locate(line, cursor, convention)
@@ -205,8 +217,7 @@ fn extend_word(
 fn can_edit(line: Str, cursor: Size, here: Location, convention: Convention) -> Bool {
   proved require editor.is_cursor(line, cursor) and is_location(here, line, cursor, convention)
   claim if result { is_edge(here, line, cursor, convention) }
-  claim if follows_syntax(here, line, cursor, convention) { not result }
-  claim if is_at_end(here, line, cursor, convention) { result }
+  claim result == is_place_to_edit(here, line, cursor, convention)
 
   proof posix_holds_an_odd_run(line.bytes[..cursor], editor.final_backslashes(line[..cursor]))
 
