@@ -6,6 +6,8 @@ const files: List<Candidate> = [
   Candidate { word: "notes (old).txt" },
   Candidate { word: "my report.pdf" },
   Candidate { word: "my résumé.pdf" },
+  Candidate { word: "~/Documents/", kind: :continuing },
+  Candidate { word: "~/Downloads/", kind: :continuing },
   Candidate { word: "~/Shared files/", kind: :continuing },
 ]
 

@@ -46,3 +46,12 @@ test "the menu keeps the option before an =" {
     `  or choose: sort '--output=my résumé.pdf' data.txt`,
   ]
 }
+
+test "the menu leaves a typed ~ for the shell to expand" {
+  expect shown_for_tab("mkdir -p ~/Do", 13) == [
+    `mkdir -p ~/Do<Tab>`,
+    `  mkdir -p ~/Do|`,
+    `  or choose: mkdir -p ~/Documents/`,
+    `  or choose: mkdir -p ~/Downloads/`,
+  ]
+}
