@@ -9,8 +9,8 @@ import ./reader
 import ./shell
 import ./tab_key
 import ./wordsplit {
-  Candidate, Convention, Incomplete, Location, Partial, complete, join, locate, parse_partial,
-  split, tab,
+  Candidate, Convention, Incomplete, Location, Partial, choose, complete, join, locate,
+  parse_partial, split, tab,
 }
 
 pub proof fn joined_words_split_back(words: [Str], convention: Convention) {
@@ -436,5 +436,20 @@ pub proof fn the_kept_text_and_a_match_begin_with_the_prefix(
         rest.is_prefix_of(offered.word.bytes)
       }
     }
+  }
+}
+
+// A shell tells ~ from '~', so where Tab edits a POSIX line, choosing mustn't respell what was
+// typed.
+pub proof fn choosing_keeps_what_was_typed(
+  line: Str,
+  cursor: Int,
+  chosen: Candidate,
+  ignore_case: Bool,
+) {
+  claim if locate(line, cursor, :posix) returns here
+      and tab_key.is_place_to_edit(here, line, cursor, :posix)
+      and choose(line, cursor, :posix, chosen, ignore_case) returns now {
+    line.bytes[..cursor].is_prefix_of(now.line.bytes)
   }
 }

@@ -175,6 +175,17 @@ pub fn press(
   Tab { matches: found.matches, completion, kept: found.kept }
 }
 
+pub fn choose(
+  line: Str,
+  cursor: Int,
+  convention: Convention,
+  chosen: Candidate,
+  ignore_case: Bool,
+) -> Completion fails BadCursor {
+  pressed = press(line, cursor, convention, [chosen], ignore_case)
+  editor.complete(line, cursor, pressed.kept + chosen.word, convention)
+}
+
 fn extend_word(
   line: Str,
   cursor: Size,

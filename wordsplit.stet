@@ -197,3 +197,28 @@ pub fn tab(
 
   tab_key.press(line, cursor, convention, candidates, ignore_case)
 }
+
+// Writes one of the matches that `tab` found, as a menu needs. Pass the same `ignore_case`. Where
+// Tab edits, this does what Tab would with that match alone. Anywhere else it calls `complete` with
+// the kept text and the match together. A candidate that doesn't match changes nothing.
+pub fn choose(
+  line: Str,
+  cursor: Int,
+  convention: Convention,
+  chosen: Candidate,
+  ignore_case: Bool = false,
+) -> Completion fails BadCursor {
+  claim succeeds == editor.is_cursor(line, cursor)
+  claim if succeeds { editor.is_edit_of(result, line) }
+  claim if succeeds
+      and locate(line, cursor, convention) returns here
+      and tab(line, cursor, convention, [chosen], ignore_case) returns alone {
+    if alone.matches.is_empty() or tab_key.is_place_to_edit(here, line, cursor, convention) {
+      result == alone.completion
+    } else {
+      result == complete(line, cursor, alone.kept + chosen.word, convention)
+    }
+  }
+
+  tab_key.choose(line, cursor, convention, chosen, ignore_case)
+}

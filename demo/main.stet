@@ -32,8 +32,7 @@ fn show_tab(line: Str, cursor: Int) {
 
   // Tab doesn't choose among several matches, so an editor would offer a menu.
   for each in pressed.matches {
-    chosen = wordsplit.complete(line, cursor, pressed.kept + each.word, :posix)
-    Console.print("  or choose: {chosen.line}")
+    Console.print("  or choose: {wordsplit.choose(line, cursor, :posix, each).line}")
   }
 }
 

@@ -1,6 +1,9 @@
-// Tries the rules for Tab on many lines, and judges each by how the new line splits.
+// Tries the rules for Tab and for choosing on many lines, and judges each by how the new line
+// splits.
 
-import wordsplit { Candidate, Completion, Convention, Kind, locate, parse_partial, tab }
+import wordsplit {
+  Candidate, Completion, Convention, Kind, choose, complete, locate, parse_partial, tab,
+}
 import ./lines { Key, cursors, short_texts, typed }
 
 fn plain_matches(begun: Str, candidates: [Candidate], any_case: Bool) -> List<Candidate> {
@@ -129,6 +132,38 @@ fn expect_not_done(line: Str, cursor: Int, convention: Convention, now: Completi
   }
 }
 
+// `kept` is the text that Tab kept when it offered this match among others.
+fn expect_chooses(
+  line: Str,
+  cursor: Int,
+  convention: Convention,
+  kept: Str,
+  chosen: Candidate,
+  ignore_case: Bool,
+) {
+  now = choose(line, cursor, convention, chosen, ignore_case)
+  here = locate(line, cursor, convention)
+  var word = kept + chosen.word
+  if is_place_to_edit(line, cursor, convention) {
+    expect now == tab(line, cursor, convention, [chosen], ignore_case).completion
+    expect compared(word, ignore_case).starts_with(compared(here.prefix, ignore_case))
+    word = here.prefix + word[here.prefix.size..]
+  } else {
+    expect now == complete(line, cursor, word, convention)
+  }
+
+  // A done word may have a space after it.
+  there = locate(now.line, now.cursor, convention)
+  cursor_in_word = now.cursor - Int(there.index > here.index)
+  expect locate(now.line, cursor_in_word, convention).prefix == word
+
+  was = wordsplit.split(line, convention) catch _ { return }
+  words = wordsplit.split(now.line, convention)
+  expect words[..here.index] == was[..here.index]
+  expect now.line == line
+    or words[here.index + 1..] == was[here.index + Int(here.word is not none)..]
+}
+
 fn expect_rules(
   line: Str,
   cursor: Int,
@@ -144,6 +179,10 @@ fn expect_rules(
   expect first.matches == matches
   expect first.kept == prefix[..plain_search(prefix, candidates, ignore_case).1]
   expect now.line == "{line[..now.replaced.start]}{now.inserted}{line[now.replaced.end..]}"
+  for chosen in matches {
+    expect_chooses(line, cursor, convention, first.kept, chosen, ignore_case)
+  }
+
   if not is_place_to_edit(line, cursor, convention) or (word == prefix and not is_done) {
     expect now.line == line and now.cursor == cursor
     return
