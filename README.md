@@ -24,6 +24,9 @@ const files: List<wordsplit.Candidate> = [
 
 expect wordsplit.tab(`cp "my f`, 8, :posix, files).completion.line == `cp "my file`
 
+// The user picks one of those matches from a menu.
+expect wordsplit.choose(`cp "my f`, 8, :posix, files[0]).line == `cp "my file \$1" `
+
 // Or the editor finds its own matches, and puts the chosen one in place of the word.
 expect wordsplit.locate(`cp "my f`, 8, :posix).prefix == "my f"
 expect wordsplit.complete(`cp "my f`, 8, "my file $1", :posix).line == `cp "my file \$1"`
@@ -40,6 +43,7 @@ demo/main.stet is a whole program to start from.
 | `locate(line, cursor, convention)` | The `index` of the cursor's word, the `word`, its `prefix` before the cursor, and the open `quote`. |
 | `complete(line, cursor, word, convention)` | The new `line` and `cursor` with `word` in place of the cursor's word, and the same change as `replaced` and `inserted`. |
 | `tab(line, cursor, convention, candidates)` | The `matches`, the `kept` text that comes before a match in the word, and a `completion` like the one above that only adds to what was typed. Add `ignore_case: true` to match names in any case. |
+| `choose(line, cursor, convention, chosen)` | The completion for one of Tab's matches. Pass the same `ignore_case` as to `tab`. |
 
 The `prefix` is what the word would be if the line ended at the cursor, with one exception. Under `:windows`, if the cursor is right before a `"` and right after a run of backslashes of even length, the prefix has half of that run. So just inside the closing mark of `"C:\my dir\\"`, it's `C:\my dir\`.
 
@@ -78,6 +82,20 @@ The addition goes at the cursor, escaped as its place needs. There are two excep
 Tab has two limits:
 - **It won't edit inside a word.** It edits between words and at the end of one, which includes just inside its closing mark. In a line with an unclosed quote, a quoted blank right after the cursor, or right after that mark, counts as the end too. Anywhere else, as in `cp m|y x`, or right after half a POSIX escape, as in `cp my\|`, it only reports the matches. That includes `cp "my fi| "other`, whose marks have paired up by accident.
 - **Under `:posix`, it won't add to what a shell would obey.** The next section has the rule.
+
+### Choosing a match
+When the user picks one of Tab's matches, pass it to `choose`.
+- **At a place where Tab edits,** choosing does what Tab would if that match were its only candidate.
+- **Anywhere else,** it's a completion with the kept text and the match together. That writes the whole word afresh, so a `~` or a variable is then quoted, and a shell won't expand it.
+
+| Before | Chosen | After |
+|-|-|-|
+| `mkdir -p ~/Do\|` | `~/Documents/` | `mkdir -p ~/Documents/\|` |
+| `mkdir -p ~/D\|o` | `~/Documents/` | `mkdir -p '~/Documents/'\|` |
+| `sort --output=my\| data.txt` | `my report.pdf` | `sort --output=my\ report.pdf\| data.txt` |
+| `rm *\|` | `*.txt` | `rm '*.txt'\|` |
+
+The line and cursor can be those from before the Tab or after it. After it, what Tab added counts as typed, so it keeps its case if case is ignored. A candidate that doesn't match there changes nothing.
 
 ### What a shell would obey
 Tab escapes only what it adds. After a typed `*` or `$`, a file's name would become part of a pattern or a command, as in `rm *.txt` or `cat "$(touch ran)"`. So under `:posix`, Tab only reports the matches if the cursor's word has one of these, unescaped, before the cursor:
@@ -150,7 +168,7 @@ These rules hold for every input, under each convention, and for Tab with `ignor
 
 Wherever a rule speaks of words, it means the words that this package finds. They may not be the ones that the user meant, if quote marks have paired up by accident. Nor is it proved that a real shell, or Windows, reads the same words.
 
-No call panics. `locate`, `complete` and `tab` fail if the cursor is outside the line or inside a character, and never otherwise. The edit that `complete` or `tab` reports, as `replaced` and `inserted`, gives its new line.
+No call panics. `locate`, `complete`, `tab` and `choose` fail if the cursor is outside the line or inside a character, and never otherwise. The edit that `complete`, `tab` or `choose` reports, as `replaced` and `inserted`, gives its new line.
 
 ### Splitting and joining
 - **A joined list splits back** into the same list, empty words included.
@@ -178,6 +196,9 @@ No call panics. `locate`, `complete` and `tab` fail if the cursor is outside the
 - **Tab takes nothing away.** The text before the word and after the cursor is all still there, and the word up to the new cursor begins with the old prefix. Under `:posix`, Tab only adds text at the cursor, and perhaps a space at the end of the line.
 - **Tab doesn't choose.** Unless the word is done, a second Tab finds the same matches, and changes neither the line nor the cursor.
 - **In a finished line, Tab changes no other word.** The cursor's word only grows, and the line stays finished. In a line with an unclosed quote, the text after the cursor may split into other words than it did.
+
+### Choosing
+- **It follows the two rules above,** and where Tab edits under `:posix`, the text before the cursor stays as it was typed.
 
 ## What's only tested
 - That the grammar is the conventions that people know. `:posix` splitting is compared with Stet's shlex, and `:windows` is checked against Microsoft's documented examples, and not on Windows itself. All three are compared with a plain model on generated lines, and on every line of up to six characters drawn from a letter, a space, a line feed, a backslash and the two quotes.

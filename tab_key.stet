@@ -183,6 +183,12 @@ pub fn choose(
   ignore_case: Bool,
 ) -> Completion fails BadCursor {
   pressed = press(line, cursor, convention, [chosen], ignore_case)
+  here = editor.locate(line, cursor, convention)
+  proof located(here, line, cursor, reader.read(line, convention), convention)
+  if pressed.matches.is_empty() or can_edit(line, cursor, here, convention) {
+    return pressed.completion
+  }
+
   editor.complete(line, cursor, pressed.kept + chosen.word, convention)
 }
 

@@ -6,6 +6,7 @@ const files: List<Candidate> = [
   Candidate { word: "notes (old).txt" },
   Candidate { word: "my report.pdf" },
   Candidate { word: "my résumé.pdf" },
+  Candidate { word: "Q&A.txt" },
   Candidate { word: "~/Documents/", kind: :continuing },
   Candidate { word: "~/Downloads/", kind: :continuing },
   Candidate { word: "~/Shared files/", kind: :continuing },
@@ -28,9 +29,9 @@ fn show_tab(line: Str, cursor: Int) {
   pressed = wordsplit.tab(line, cursor, :posix, files)
   now = pressed.completion
   Console.print("  {now.line[..now.cursor]}|{now.line[now.cursor..]}")
-  if pressed.matches.size < 2 { return }
+  if pressed.matches.size == 1 and now.line != line { return }
 
-  // Tab doesn't choose among several matches, so an editor would offer a menu.
+  // Tab doesn't choose among several matches, or edit everywhere, so an editor would offer a menu.
   for each in pressed.matches {
     Console.print("  or choose: {wordsplit.choose(line, cursor, :posix, each).line}")
   }
@@ -43,6 +44,7 @@ fn main() {
   show_tab("cat no", 6)
   show_tab("cd ~/Sh", 7)
   show_tab(`cp "my backup/`, 6)
+  show_tab("cat Q&", 6)
   for convention in wordsplit.Convention.all {
     Console.print("{convention.name}: {wordsplit.join(["say", "", `it's "C:\"`], convention)}")
   }

@@ -26,6 +26,9 @@ test "the demo prints its words, completions and joined lines" {
     `  cp "my r| backup/`,
     `  or choose: cp "my report.pdf" backup/`,
     `  or choose: cp "my résumé.pdf" backup/`,
+    `cat Q&<Tab>`,
+    `  cat Q&|`,
+    `  or choose: cat 'Q&A.txt'`,
     `posix: say '' 'it'\''s "C:\"'`,
     `windows: say "" "it's \"C:\\\""`,
     `doubled: say "" "it's ""C:\"""`,

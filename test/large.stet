@@ -53,13 +53,15 @@ fn tabs_in_a_long_line(opening: Str, convention: Convention) -> Bool {
   word = wordsplit.locate(line, line.size, convention).prefix + `"' \`.repeat(count)
   pressed = wordsplit.tab(line, line.size, convention, [Candidate { word }])
   wordsplit.split(pressed.completion.line, convention)[count] == word
+    and wordsplit.choose(line, line.size, convention, pressed.matches[0]) == pressed.completion
 }
 
 // Only the last of the dollars isn't a variable's.
 fn stops_after_a_long_word() -> Bool {
   line = "$a".repeat(count) + "$"
   pressed = wordsplit.tab(line, line.size, :posix, [Candidate { word: line + "(a)" }])
-  pressed.matches.size == 1 and pressed.completion.line == line
+  pressed.completion.line == line
+    and wordsplit.choose(line, line.size, :posix, pressed.matches[0]).line == "'{line}(a)'"
 }
 
 fn main() -> u8 {
@@ -94,7 +96,7 @@ fn main() -> u8 {
   }
 
   if not stops_after_a_long_word() {
-    Log.line("Tab added to a shell's syntax in a long word")
+    Log.line("Tab or choosing went wrong after a shell's syntax in a long word")
     return 1
   }
 

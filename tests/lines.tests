@@ -1,5 +1,7 @@
 // Inputs that the other tests share.
 
+import wordsplit { Candidate }
+
 // One character of each kind that some convention treats in its own way.
 pub table Key | typed: Str {
   letter      | "a"
@@ -40,3 +42,6 @@ pub fn with_cursor(drawn: Str) -> (Text, Int) {
 pub fn cursors(line: Str) -> List<Int> {
   List.filled_by(line.size + 1, at => at).filter(at => line.is_boundary(at))
 }
+
+pub fn file(word: Str) -> Candidate { Candidate { word, kind: :final } }
+pub fn folder(word: Str) -> Candidate { Candidate { word, kind: :continuing } }

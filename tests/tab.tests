@@ -1,8 +1,5 @@
 import wordsplit { BadCursor, Candidate, Convention, Span, complete, tab }
-import ./lines { with_cursor }
-
-fn file(word: Str) -> Candidate { Candidate { word, kind: :final } }
-fn folder(word: Str) -> Candidate { Candidate { word, kind: :continuing } }
+import ./lines { file, folder, with_cursor }
 
 fn matches(drawn: Str, candidates: [Candidate], ignore_case: Bool = false) -> List<Candidate> {
   (line, cursor) = with_cursor(drawn)

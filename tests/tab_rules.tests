@@ -242,9 +242,12 @@ test "they hold for every short addition, in each kind of quote" {
   }
 }
 
+// Each match is chosen at each cursor, so longer lines would be slow.
+type Line = List<Key> where it.size <= 128
+
 test "they hold for generated lines and additions" (
   convention: Convention,
-  line: List<Key>,
+  line: Line,
   shared: List<Key>,
   endings: List<(Key?, Kind)>,
 ) {
