@@ -199,6 +199,8 @@ No call panics. `locate`, `complete`, `tab` and `choose` fail if the cursor is o
 
 ### Choosing
 - **It follows the two rules above,** and where Tab edits under `:posix`, the text before the cursor stays as it was typed.
+- **The word up to the new cursor is the kept text and the match,** whichever other candidates Tab was given. Where Tab edits and case is ignored, the typed letters keep their case.
+- **In a finished line, it changes no other word,** and the line stays finished.
 
 ## What's only tested
 - That the grammar is the conventions that people know. `:posix` splitting is compared with Stet's shlex, and `:windows` is checked against Microsoft's documented examples, and not on Windows itself. All three are compared with a plain model on generated lines, and on every line of up to six characters drawn from a letter, a space, a line feed, a backslash and the two quotes.

@@ -182,6 +182,19 @@ pub fn choose(
   chosen: Candidate,
   ignore_case: Bool,
 ) -> Completion fails BadCursor {
+  claim if succeeds and editor.locate(line, cursor, convention) returns here {
+    spec found = matching.find(here.prefix, [chosen], ignore_case)
+    spec words = meaning.words(result.line.bytes[..result.cursor], convention)
+    spec extended = here.prefix.bytes + found.addition.bytes
+    if not is_place_to_edit(here, line, cursor, convention) {
+      found.matches.is_empty() or words.get(here.index) == found.kept.bytes + chosen.word.bytes
+    } else if found.is_done() {
+      words.get(here.index) == extended
+    } else {
+      editor.prefix_at(result.line, result.cursor, convention) == extended
+    }
+  }
+
   pressed = press(line, cursor, convention, [chosen], ignore_case)
   here = editor.locate(line, cursor, convention)
   proof located(here, line, cursor, reader.read(line, convention), convention)

@@ -41,6 +41,33 @@ pub proof fn nothing_more_is_found(
   }
 }
 
+// With the other candidates gone, a match still matches the same part of the prefix.
+pub proof fn a_match_is_found_alone(
+  prefix: Str,
+  matches: [Candidate],
+  chosen: Candidate,
+  alone: Found,
+  candidates: [Candidate],
+  ignore_case: Bool,
+) {
+  spec typed = matched_part(prefix, candidates, ignore_case)
+  spec part = matched_part(prefix, [chosen], ignore_case)
+  spec any_case = is_any_case(part, [chosen], ignore_case)
+
+  require are_matches(matches, typed, candidates, is_any_case(typed, candidates, ignore_case))
+  require matches.has(chosen), alone.is_for(part, [chosen], any_case)
+
+  claim part == typed and alone.matches == [chosen]
+  claim typed.size <= chosen.word.size and alone.addition.bytes == chosen.word.bytes[typed.size..]
+
+  prove has_word(candidates, chosen.word)
+  prove begins_with(chosen.word, typed, ignore_case)
+  prove part == typed
+  prove begins_with(chosen.word, typed, any_case)
+  prove alone.matches == [chosen]
+  is_no_longer(chosen.word, typed + alone.addition.bytes, alone.matches, any_case)
+}
+
 proof fn same_candidates_begin(
   typed: [u8],
   retyped: [u8],
