@@ -18,6 +18,7 @@ test "where Tab edits, choosing only adds to what was typed" {
   expect chosen("cd ~/|", folder("~/")) == "cd ~/|"
   expect chosen("sort --output=my| data.txt", file("my report.pdf"))
     == `sort --output=my\ report.pdf| data.txt`
+  expect chosen(`cat "a"\!"|`, file("a!b")) == `cat "a"\!"b" |`
   expect chosen(`cd "my| x`, folder("my dir/"), each(Convention.all)) == `cd "my dir/| x`
 }
 

@@ -23,6 +23,12 @@ test "it keeps the user's kind of quote, and closes it" {
   expect completed(`cp --to="a|`, "--to=a b", :posix) == `cp "--to=a b"|`
 }
 
+test "it writes a ! outside POSIX double quotes" {
+  expect completed(`cat "Hel|`, "Hello!World.txt", :posix) == `cat "Hello"\!"World.txt"|`
+  expect completed(`cat "|`, "!", :posix) == `cat ""\!""|`
+  expect completed(`cat "|`, "a!!b", each(:windows, :doubled)) == `cat "a!!b"|`
+}
+
 test "between words, it adds one" {
   expect completed("|", "a", :posix) == "a|"
   expect completed("cp | y", "a b", :posix) == "cp 'a b'| y"

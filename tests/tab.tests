@@ -165,6 +165,18 @@ test "in a quote, the addition is escaped as that quote needs" {
   expect tabbed(`cat "a|"`, [folder(`a\"`)], :windows) == `cat "a\\\"|"`
 }
 
+test "a ! is written outside POSIX double quotes, where an interactive bash would obey it" {
+  hello = [file("Hello!World.txt")]
+  expect tabbed(`cat "Hel|`, hello) == `cat "Hello"\!"World.txt" |`
+  expect tabbed(`cat "a|"`, [file("a!!b")]) == `cat "a"\!""\!"b" |`
+  expect tabbed("cat 'Hel|", hello) == "cat 'Hello!World.txt' |"
+  expect tabbed(`cat "Hel|`, hello, each(:windows, :doubled)) == `cat "Hello!World.txt" |`
+
+  both = [file("a!b"), file("a!c")]
+  expect tabbed(each(`cat "a|`, `cat "a"\!"|`), both) == `cat "a"\!"|`
+  expect matches(`cat "a"\!"|`, both) == both
+}
+
 test "a quote stays open or closed, with the cursor in it, until the word is done" {
   convention = each(Convention.all)
   cafes = [file("my café"), file("notes"), file("my cafè"), file("my café")]
