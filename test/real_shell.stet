@@ -1,4 +1,4 @@
-// Checks that a real shell reads the words that the package writes under the POSIX convention.
+// Checks that real shells read the words that the package writes under the POSIX convention.
 
 import exec { any_argument }
 import io
@@ -54,13 +54,33 @@ fn finished_words() -> List<Text> {
   written
 }
 
+// Every two printable characters as a word, from each call that writes one, in each kind of quote.
+fn whole_words() -> List<Text> {
+  keys = List.filled_by(95, n => "{Char(u8(' ' + n))}")
+  var written = List<Text>()
+  for word in keys.flat_map(first => keys.map(second => first + second)) {
+    for opening in ["", "'", `"`] {
+      written.push(tabbed(opening, [word]))
+      written.push(wordsplit.complete(opening, opening.size, word, :posix).line)
+    }
+  }
+
+  written
+}
+
 // Returns the first written word that the shell reads in another way than the package does.
 fn first_misread(shell: exec.Command, written: [Text]) -> Text? {
   script = written.map(word => `printf '%s\0' ` + word + "\n").join("")
   printed = io.with_temp_folder(folder => {
     // A pattern only shows if a file matches it.
     for name in ["a", "aa"] { io.save("{folder}/{name}", "") }
-    options = exec.Start { folder, input_permit: exec.any_input() }
+    options = exec.Start {
+      folder,
+      group: :new_session,  // An interactive shell would take over the terminal.
+      settings: [exec.EnvVar { name: "HISTFILE", value: "history" }],
+      input_permit: exec.any_input(),
+    }
+
     exec.run(shell, options, timeout: 120s, input: script.bytes).unchecked_output.utf8_lossy()
   })
 
@@ -83,8 +103,15 @@ fn main() -> u8 {
     }
   }
 
-  if first_misread("sh", finished_words()) is some(word) {
+  written = finished_words() + whole_words()
+  if first_misread("sh", written) is some(word) {
     Log.line("sh read another word from {word}")
+    return 1
+  }
+
+  // Only an interactive shell expands its history.
+  if first_misread("bash --norc --noediting -i", written) is some(word) {
+    Log.line("an interactive bash read another word from {word}")
     return 1
   }
 
