@@ -14,7 +14,7 @@
 11. In a finished line, Tab changes no other word, and the line stays finished.
 12. Tab ignores case only when it's asked to. With that option off, it compares byte for byte.
 13. With it on, a word that Tab finishes reads back as its match, apart from the case of the letters that I typed and anything kept up to an `=`.
-14. Under `:posix`, `sh` reads an argument that Tab finishes as this package does, apart from a `~` or a variable that I began. That assumes plain other words and no control characters.
+14. Under `:posix`, `sh` and an interactive bash read an argument that Tab finishes as this package does, apart from a `~` or a variable that I began. That assumes plain other words and no control characters.
 15. After I choose, my word up to the cursor is the kept text and the match, apart from the case of letters that I typed.
 16. In a finished line, choosing changes no other word, and the line stays finished.
 

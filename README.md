@@ -58,6 +58,8 @@ Positions count bytes of UTF-8 from 0. A cursor that's outside the line or insid
 
 This isn't a shell. `$`, `*`, `#`, `;` and `|` are ordinary characters, so the words don't tell you what a shell would run. A `:windows` line is for starting a program directly, and isn't escaped for cmd.exe, a batch file or PowerShell.
 
+Under `:posix`, Tab and `complete` write a `!` in double quotes as `"\!"`, as in `"Hello"\!"World.txt"`, since an interactive bash would obey it there.
+
 Two limits matter if the line goes on to a real shell or to Windows:
 - `join` leaves a shell's keywords bare. `join(["done", "x"], :posix)` is `done x`, which splits back, but is a syntax error in `sh`.
 - Under `:windows`, a program's name is read like any other word, though the C runtime has no escapes there. So `"C:\dir\"p.exe a` is incomplete. That only matters for a name that has a quote in it, or a backslash before its closing quote.
@@ -207,5 +209,6 @@ No call panics. `locate`, `complete`, `tab` and `choose` fail if the cursor is o
 - Which byte the map names where several equal ones would do, as with halved backslashes and doubled marks. The same model checks that.
 - How a word is written: when it's left bare, which quote a completion uses, and when a space follows it. A real `sh` reads back what's joined and completed under `:posix`, with each ASCII character but NUL.
 - Where Tab leaves the cursor, that the quote of a word that isn't done stays as it was, and when a space follows. These are tried at each cursor of every line of up to four of those characters, and on generated lines.
-- Which characters Tab escapes, and how. A real `sh` reads back the words that Tab writes from their first character under `:posix`, in each kind of quote and outside one. It also reads back those that Tab finishes after any two printable characters, apart from `/`, `~` and a variable.
+- Which characters Tab escapes, and how. A real `sh` reads back the words that Tab writes from their first character under `:posix`, in each kind of quote and outside one.
+- That a shell obeys nothing else in a word that Tab finishes. `sh` and an interactive bash read back every word of two printable characters that Tab or `complete` writes, and the words that Tab finishes after any two were typed, apart from `/`, `~` and a variable.
 - Lines of a million words, and a million candidates with `ignore_case` on and off. Each call takes time and memory in proportion to the line and the candidates.

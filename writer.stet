@@ -122,6 +122,13 @@ fn add_posix(edit out: List<u8>, word: [u8], mark: Mark) {
       cut_before_ascii(out, word[at..])
       join_around_ascii(out, `'\'`, word[at..])
       join_around_ascii(out, ['\\'], word[at..])
+      join_around_ascii(out, `"\!"`, word[at + 1..])
+    }
+
+    // An interactive bash obeys a ! in double quotes, and a backslash there would stay in the word.
+    if mark is :double and byte == '!' {
+      out.extend(`"\!"`)
+      continue
     }
 
     // Nothing can be escaped in single quotes, so they're closed around an escaped one.
