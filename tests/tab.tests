@@ -231,6 +231,13 @@ test "the edit is what was added, and any closing mark that the cursor passed" {
   expect (same.replaced, same.inserted) == (Span { start: 4, end: 4 }, "")
 }
 
+test "a done word that's already written gives an empty edit at the cursor" {
+  bare = tab("cp report.txt x", 13, :windows, [file("report.txt")]).completion
+  expect (bare.replaced, bare.inserted) == (Span { start: 13, end: 13 }, "")
+  quoted = tab(`cp "my file" x`, 12, :doubled, [file("my file")]).completion
+  expect (quoted.replaced, quoted.inserted) == (Span { start: 12, end: 12 }, "")
+}
+
 test "case is ignored only on request" {
   programs = [folder(`C:\Program Files\`)]
   expect tabbed(`dir c:\pro| /s`, programs, :windows, ignore_case: true)
