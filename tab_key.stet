@@ -28,6 +28,13 @@ pub spec fn keeps_text(now: Completion, line: [u8], start: Int, rest: [u8]) -> B
     and now.line.bytes[now.replaced.start..].ends_with(rest)
 }
 
+// An editor takes any other edit for a change to its buffer.
+pub spec fn is_empty_if_idle(now: Completion, line: [u8], cursor: Int) -> Bool {
+  if now.line.bytes == line and now.cursor == cursor {
+    now.replaced.start == cursor and now.replaced.end == cursor and now.inserted.is_empty()
+  }
+}
+
 // Where Tab's edit may begin. Only under :posix does the word stay as it was typed.
 pub spec fn edit_start(here: Location, cursor: Int, convention: Convention) -> Int {
   if convention is not :posix and here.word is some(word) { word.span.start } else { cursor }

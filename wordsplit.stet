@@ -183,6 +183,7 @@ pub fn tab(
 ) -> Tab fails BadCursor {
   claim succeeds == editor.is_cursor(line, cursor)
   claim if succeeds { editor.is_edit_of(result.completion, line) }
+  claim if succeeds { tab_key.is_empty_if_idle(result.completion, line, cursor) }
   claim if succeeds {
     spec prefix = locate(line, cursor, convention).prefix
     spec typed = matching.matched_part(prefix, candidates, ignore_case)

@@ -132,6 +132,13 @@ fn expect_not_done(line: Str, cursor: Int, convention: Convention, now: Completi
   }
 }
 
+fn expect_true_edit(line: Str, cursor: Int, now: Completion) {
+  expect now.line == "{line[..now.replaced.start]}{now.inserted}{line[now.replaced.end..]}"
+  if now.line == line and now.cursor == cursor {
+    expect (now.replaced.start, now.replaced.end, now.inserted) == (cursor, cursor, "")
+  }
+}
+
 // `kept` is the text that Tab kept when it offered this match among others.
 fn expect_chooses(
   line: Str,
@@ -142,6 +149,8 @@ fn expect_chooses(
   ignore_case: Bool,
 ) {
   now = choose(line, cursor, convention, chosen, ignore_case)
+  expect_true_edit(line, cursor, now)
+
   here = locate(line, cursor, convention)
   var word = kept + chosen.word
   if is_place_to_edit(line, cursor, convention) {
@@ -178,7 +187,7 @@ fn expect_rules(
   now = first.completion
   expect first.matches == matches
   expect first.kept == prefix[..plain_search(prefix, candidates, ignore_case).1]
-  expect now.line == "{line[..now.replaced.start]}{now.inserted}{line[now.replaced.end..]}"
+  expect_true_edit(line, cursor, now)
   for chosen in matches {
     expect_chooses(line, cursor, convention, first.kept, chosen, ignore_case)
   }
