@@ -38,4 +38,5 @@
 - The characters that Tab won't cut are Unicode code points, as for a cursor. It can stop between a letter and a combining accent.
 - A POSIX backslash and line feed that touch the end of a word are part of that word, so Tab doesn't edit just before them. Where Tab begins a new word just before them, it puts a space after the cursor, so that the word doesn't join the next line's.
 - A POSIX backslash in double quotes doesn't escape a `!`, so Tab only reports the matches after `"a\!`.
-- When Tab moves the cursor past a closing mark that I typed, its edit replaces that mark and writes it again. When Tab changes nothing, its edit is an empty one at the cursor.
+- When Tab moves the cursor past a closing mark that I typed, its edit replaces that mark and writes it again. When Tab or choosing changes nothing, its edit is an empty one at the cursor.
+- A completion's edit replaces its word even if the text comes out the same.

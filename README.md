@@ -170,7 +170,7 @@ These rules hold for every input, under each convention, and for Tab with `ignor
 
 Wherever a rule speaks of words, it means the words that this package finds. They may not be the ones that the user meant, if quote marks have paired up by accident. Nor is it proved that a real shell, or Windows, reads the same words.
 
-No call panics. `locate`, `complete`, `tab` and `choose` fail if the cursor is outside the line or inside a character, and never otherwise. The edit that `complete`, `tab` or `choose` reports, as `replaced` and `inserted`, gives its new line.
+No call panics. `locate`, `complete`, `tab` and `choose` fail if the cursor is outside the line or inside a character, and never otherwise. The edit that `complete`, `tab` or `choose` reports, as `replaced` and `inserted`, gives its new line. If Tab leaves the line and the cursor as they were, its edit is an empty one at the cursor.
 
 ### Splitting and joining
 - **A joined list splits back** into the same list, empty words included.

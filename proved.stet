@@ -518,5 +518,18 @@ pub proof fn choosing_changes_one_word_of_a_finished_line(
   }
 
   positions.later_text_only_adds(line, cursor, convention)
-  tab_only_grows_one_word_of_a_finished_line(line, cursor, convention, [chosen], ignore_case)
+  if locate(line, cursor, convention) returns here
+      and choose(line, cursor, convention, chosen, ignore_case) returns now
+      and tab(line, cursor, convention, [chosen], ignore_case) returns alone {
+    if now == alone.completion {
+      tab_only_grows_one_word_of_a_finished_line(line, cursor, convention, [chosen], ignore_case)
+    } else {
+      earlier = meaning.reading(line.bytes[..cursor], convention).words
+      next = here.index + Int(here.word is not none)
+      prove earlier == was[..here.index]
+      prove editor.splits_at(line, now.replaced.end, next, convention)
+      prove meaning.words(now.line, convention)
+        == earlier + [alone.kept.bytes + chosen.word.bytes] + was[next..]
+    }
+  }
 }

@@ -147,6 +147,7 @@ pub fn press(
 ) -> Tab fails BadCursor {
   claim succeeds == editor.is_cursor(line, cursor)
   claim if succeeds { editor.is_edit_of(result.completion, line) }
+  claim if succeeds { is_empty_if_idle(result.completion, line, cursor) }
   claim if succeeds and editor.locate(line, cursor, convention) returns here {
     spec found = matching.find(here.prefix, candidates, ignore_case)
     spec is_wanted = found.is_done() or not found.addition.is_empty()
@@ -177,6 +178,15 @@ pub fn press(
     completion.line.push(' ')
     completion.inserted.push(' ')
     completion.cursor += 1
+  }
+
+  prove is_extended(completion, line, cursor, here, found, convention)
+
+  // A word that's written afresh may come out as it was.
+  if completion.cursor == cursor and completion.line == line {
+    completion = edited(line, cursor, cursor, "")
+    prove completion.line == line
+    prove is_extended(completion, line, cursor, here, found, convention)
   }
 
   Tab { matches: found.matches, completion, kept: found.kept }
