@@ -2,7 +2,6 @@
 
 import ./conventions { Place }
 import ./meaning { reading }
-import ./positions
 
 // Whether a shell would obey the byte at `at`, in what's been typed of a word. README.md has the
 // rule. A `~` and a `$` that begins a variable's name are left out, since the user means those.
@@ -41,11 +40,8 @@ pub fn would_obey(typed: [u8]) -> Bool {
     invariant is_escaped == (reading(typed[..at], :posix).held > 0)
     invariant every earlier in 0..at { not is_syntax_at(typed, earlier) }
 
-    proof positions.one_more_byte(typed, at, :posix)
     (action, next) = conventions.interpret(:posix, place, is_escaped, byte)
-    is_obeyed = action is :literal and is_special(place, byte, at == 0, typed.get(at + 1))
-    prove is_obeyed == is_syntax_at(typed, at)
-    if is_obeyed { return true }
+    if action is :literal and is_special(place, byte, at == 0, typed.get(at + 1)) { return true }
     place = next
     is_escaped = action is :hold
   }

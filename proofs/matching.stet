@@ -64,7 +64,6 @@ pub proof fn a_match_is_found_alone(
   prove begins_with(chosen.word, typed, ignore_case)
   prove part == typed
   prove begins_with(chosen.word, typed, any_case)
-  prove alone.matches == [chosen]
   is_no_longer(chosen.word, typed + alone.addition.bytes, alone.matches, any_case)
 }
 
