@@ -85,6 +85,16 @@ Tab has two limits:
 - **It won't edit inside a word.** It edits between words and at the end of one, which includes just inside its closing mark. In a line with an unclosed quote, a quoted blank right after the cursor, or right after that mark, counts as the end too. Anywhere else, as in `cp m|y x`, or right after half a POSIX escape, as in `cp my\|`, it only reports the matches. That includes `cp "my fi| "other`, whose marks have paired up by accident.
 - **Under `:posix`, it won't add to what a shell would obey.** The next section has the rule.
 
+### What a shell would obey
+Tab escapes only what it adds. After a typed `*` or `$`, a file's name would become part of a pattern or a command, as in `rm *.txt` or `cat "$(touch ran)"`. So under `:posix`, Tab only reports the matches if the cursor's word has one of these, unescaped, before the cursor:
+- Outside quotes: any of `*?[{()<>&;|`, or a `#` that begins the word.
+- Outside single quotes: a backtick, a `!`, or a `$` that isn't followed at once, before the cursor, by an ASCII letter or `_`.
+
+So `cat Q&|` stays as it is, while `cat Q\&|` and `cat "Q&|` are completed. The rule has three limits:
+- **It stops some harmless lines.** `cd ${HOME}/|` stops Tab too, though `cd $HOME/|` doesn't.
+- **Other words aren't looked at.** One of them can change how a shell reads this one, as in `eval cat a|`.
+- **A typed `~` or `$HOME` is still expanded.** So `cat $H|` with the file `$HOME` gives `cat $HOME |`, which a shell won't read as that file's name. Use `complete` where the whole word has to be literal.
+
 ### Choosing a match
 When the user picks one of Tab's matches, pass it to `choose`.
 - **At a place where Tab edits,** choosing does what Tab would if that match were its only candidate.
@@ -97,17 +107,7 @@ When the user picks one of Tab's matches, pass it to `choose`.
 | `sort --output=my\| data.txt` | `my report.pdf` | `sort --output=my\ report.pdf\| data.txt` |
 | `rm *\|` | `*.txt` | `rm '*.txt'\|` |
 
-The line and cursor can be those from before the Tab or after it. After it, what Tab added counts as typed, so it keeps its case if case is ignored. A candidate that doesn't match there changes nothing.
-
-### What a shell would obey
-Tab escapes only what it adds. After a typed `*` or `$`, a file's name would become part of a pattern or a command, as in `rm *.txt` or `cat "$(touch ran)"`. So under `:posix`, Tab only reports the matches if the cursor's word has one of these, unescaped, before the cursor:
-- Outside quotes: any of `*?[{()<>&;|`, or a `#` that begins the word.
-- Outside single quotes: a backtick, a `!`, or a `$` that isn't followed at once, before the cursor, by an ASCII letter or `_`.
-
-So `cat Q&|` stays as it is, while `cat Q\&|` and `cat "Q&|` are completed. The rule has three limits:
-- **It stops some harmless lines.** `cd ${HOME}/|` stops Tab too, though `cd $HOME/|` doesn't.
-- **Other words aren't looked at.** One of them can change how a shell reads this one, as in `eval cat a|`.
-- **A typed `~` or `$HOME` is still expanded.** So `cat $H|` with the file `$HOME` gives `cat $HOME |`, which a shell won't read as that file's name. Use `complete` where the whole word has to be literal.
+Pass the line and cursor that Tab was given. Its new ones will do too if the word isn't done, but then what Tab added counts as typed, and keeps its case. A candidate that doesn't match changes nothing.
 
 ### Ignoring case
 With `ignore_case: true`, under any convention, the letters A to Z count as the same as a to z. It's off unless you ask for it.
@@ -166,7 +166,7 @@ expect wordsplit.complete(`cp "my fi "other`, 9, "my file", :posix).line == `cp 
 ```
 
 ## What's proved
-These rules hold for every input, under each convention, and for Tab with `ignore_case` on or off. The claims are in wordsplit.stet and proved.stet.
+These rules hold for every input, under each convention, and for Tab and choosing with `ignore_case` on or off. The claims are in wordsplit.stet and proved.stet.
 
 Wherever a rule speaks of words, it means the words that this package finds. They may not be the ones that the user meant, if quote marks have paired up by accident. Nor is it proved that a real shell, or Windows, reads the same words.
 
@@ -194,13 +194,13 @@ No call panics. `locate`, `complete`, `tab` and `choose` fail if the cursor is o
 - **The matches are exactly those described above,** in that order and with those kinds. So is the kept text, and it and any match together begin with the prefix, apart from case if that's ignored.
 - **Tab adds what the matches share,** as described above, and spells it as the first match does. It does so at each place where it's said to edit, and elsewhere it changes nothing.
 - **Where it edits, a done word reads back as its match,** with its quote closed. It can differ in two ways: it keeps what was typed up to an `=`, and if case was ignored, the typed letters keep their case.
-- **Tab never adds to what a shell would obey,** as listed above. It leaves the line and the cursor as they were.
+- **Under `:posix`, Tab never adds to a word that has what's listed under "What a shell would obey".** It leaves the line and the cursor as they were.
 - **Tab takes nothing away.** The text before the word and after the cursor is all still there, and the word up to the new cursor begins with the old prefix. Under `:posix`, Tab only adds text at the cursor, and perhaps a space at the end of the line.
 - **Tab doesn't choose.** Unless the word is done, a second Tab finds the same matches, and changes neither the line nor the cursor.
 - **In a finished line, Tab changes no other word.** The cursor's word only grows, and the line stays finished. In a line with an unclosed quote, the text after the cursor may split into other words than it did.
 
 ### Choosing
-- **It follows the two rules above,** and where Tab edits under `:posix`, the text before the cursor stays as it was typed.
+- **It follows the two rules under "Choosing a match",** and where Tab edits under `:posix`, the text before the cursor stays as it was typed.
 - **The word up to the new cursor is the kept text and the match,** whichever other candidates Tab was given. Where Tab edits and case is ignored, the typed letters keep their case.
 - **In a finished line, it changes no other word,** and the line stays finished.
 
