@@ -1,4 +1,4 @@
-import wordsplit { BadCursor, Candidate, Convention, choose }
+import wordsplit { BadCursor, Candidate, Convention, Span, choose, tab }
 import ./lines { file, folder, with_cursor }
 
 fn chosen(
@@ -35,6 +35,37 @@ test "after something that a shell would obey, the whole name is quoted" {
   expect chosen("rm *|", file("*.txt")) == "rm '*.txt'|"
   expect chosen("cat Q&|", file("Q&A.txt")) == "cat 'Q&A.txt'|"
   expect chosen("cat #|", file("#notes#")) == "cat '#notes#'|"
+}
+
+test "where Tab doesn't edit, it has a completion's limits" {
+  expect chosen(`cp my\| backup/`, file("my file")) == "cp 'my file'|"
+  expect chosen(`cp m|y "other`, file("my file")) == `cp 'my file'| "other`
+}
+
+test "it keeps the user's kind of quote" {
+  expect chosen("cd 'i|t' x", folder("it's/"), :doubled) == "cd 'it''s/'| x"
+  expect chosen(`dir "C:\|"`, folder(`C:\my dir\`), :windows) == `dir "C:\my dir\\"|`
+}
+
+test "a backslash in double quotes doesn't escape a !, so only choosing writes that name" {
+  name = file(`a\!b`)
+  pressed = tab(`cat "a\!`, 8, :posix, [name])
+  expect pressed.matches == [name]
+  expect (pressed.completion.line, pressed.completion.cursor) == (`cat "a\!`, 8)
+  expect chosen(`cat "a\!|`, name) == `cat "a\\"\!"b"|`
+}
+
+test "in Tab's new line, what Tab added counts as typed, and keeps its case" {
+  readmes = [file("README"), file("Readme")]
+  now = tab("cat r", 5, :posix, readmes, ignore_case: true).completion
+  expect (now.line, now.cursor) == ("cat rEADME", 10)
+  expect chosen("cat r|", file("Readme"), ignore_case: true) == "cat readme |"
+  expect chosen("cat rEADME|", file("Readme"), ignore_case: true) == "cat rEADME |"
+}
+
+test "choosing a word that's already written gives an empty edit at the cursor" {
+  same = choose("cp a x", 4, :posix, file("a"))
+  expect (same.replaced, same.inserted) == (Span { start: 4, end: 4 }, "")
 }
 
 test "a candidate that doesn't match changes nothing" {

@@ -1,4 +1,4 @@
-import wordsplit { BadCursor, Convention, Mark, complete, join, locate, parse_partial, quote }
+import wordsplit { BadCursor, Convention, Mark, Span, complete, join, locate, parse_partial, quote }
 import ./lines { Key, cursors, short_texts, typed, with_cursor }
 
 fn completed(drawn: Str, word: Str, convention: Convention) -> Text {
@@ -27,6 +27,15 @@ test "it writes a ! outside POSIX double quotes" {
   expect completed(`cat "Hel|`, "Hello!World.txt", :posix) == `cat "Hello"\!"World.txt"|`
   expect completed(`cat "|`, "!", :posix) == `cat ""\!""|`
   expect completed(`cat "|`, "a!!b", each(:windows, :doubled)) == `cat "a!!b"|`
+}
+
+test "a control character is quoted, but stays in the line as it is" {
+  expect completed("cat a|", "a\u{1b}b", :posix) == "cat 'a\u{1b}b'|"
+}
+
+test "its edit replaces the word even if the text comes out the same" {
+  same = complete("cp a x", 4, "a", :posix)
+  expect (same.replaced, same.inserted) == (Span { start: 3, end: 4 }, "a")
 }
 
 test "between words, it adds one" {

@@ -32,6 +32,11 @@ test "posix: nothing is expanded" {
     == ["$HOME", "~", "*.c", "$(a", "b)", `$\n`, "#x;y|z"]
 }
 
+test "posix: a # doesn't begin a comment, and $'…' isn't a kind of quote" {
+  expect posix("rm old.txt # keep") == ["rm", "old.txt", "#", "keep"]
+  expect posix(`echo $'it\'s'`) fails :quote(OpenQuote { mark: :single, at: 12 })
+}
+
 test "posix: an unfinished line says where the trouble starts" {
   expect posix(`a 'b' c'd "e`) fails :quote(OpenQuote { mark: :single, at: 7 })
   expect posix(`é "b\"`) fails :quote(OpenQuote { mark: :double, at: 3 })
@@ -68,6 +73,12 @@ test "doubled: a quote is written twice, and a backslash is ordinary" {
   expect doubled(`'it''s' "a ""b""" '""' "C:\my dir\"`) == ["it's", `a "b"`, `""`, `C:\my dir\`]
   expect doubled("''\r\n'''' a'b'\"c\" \\") == ["", "'", "abc", `\`]
   expect doubled(`a 'it''s`) fails :quote(OpenQuote { mark: :single, at: 2 })
+}
+
+test "a line's CR LF stays in its last word, apart from what the convention takes for a blank" {
+  expect doubled("del a.txt\r\n") == ["del", "a.txt"]
+  expect posix("del a.txt\r\n") == ["del", "a.txt\r"]
+  expect windows("del a.txt\r\n") == ["del", "a.txt\r\n"]
 }
 
 test "an incomplete line explains itself" {

@@ -65,6 +65,10 @@ test "outside a POSIX quote, what was typed stays, and the addition has backslas
   expect tabbed("cp a|", [file("a\nb\n")]) == "cp a'\n'b'\n' |"
 }
 
+test "a control character is escaped, but stays in the line as it is" {
+  expect tabbed("cat a|", [file("a\u{1b}b")]) == "cat a\\\u{1b}b |"
+}
+
 test "only what's added is escaped, so a shell still expands a $ that was typed" {
   expect tabbed("cat $H|", [file("$HOME")]) == "cat $HOME |"
   expect tabbed("cat |", [file("$HOME")]) == `cat \$HOME |`
