@@ -39,6 +39,28 @@ pub data Completion {
   inserted: Text,
 }
 
+// A cursor in a line, with all that an edit there has to know. Only `survey` works that out, so
+// locating, completing, Tab and choosing can't disagree about it.
+pub type Site {
+  pub readonly line: Str,
+  pub readonly cursor: Size,
+  pub readonly convention: Convention,
+  pub readonly here: Location,
+  // Whether the line has an unclosed quote anywhere.
+  pub readonly has_open_quote: Bool,
+  // How many backslashes just before the cursor depend for their meaning on what follows them.
+  pub readonly held: Size,
+  // How many backslashes those come to in the prefix.
+  pub readonly held_in_prefix: Size,
+}
+  claim is_cursor(@line, @cursor) and is_location(@here, @line, @cursor, @convention)
+  claim if @here.word is some(word) { reader.is_copied_from(word, @line) }
+  claim @has_open_quote == meaning.has_open_quote(@line, @convention)
+  claim @held == meaning.reading(@line.bytes[..@cursor], @convention).held
+  claim @here.prefix.bytes
+    == meaning.reading(@line.bytes[..@cursor], @convention).word
+      + repeated_byte('\\', @held_in_prefix)
+
 pub spec fn is_cursor(line: Str, cursor: Int) -> Bool {
   0 <= cursor <= line.size and line.is_boundary(cursor)
 }
@@ -84,29 +106,54 @@ pub spec fn finds_typed(here: Location, line: [u8], cursor: Int, convention: Con
   }
 }
 
-pub fn locate(line: Str, cursor: Int, convention: Convention) -> Location fails BadCursor {
+pub fn survey(line: Str, cursor: Int, convention: Convention) -> Site fails BadCursor {
   claim succeeds == is_cursor(line, cursor)
+  claim if succeeds { result.line == line and result.cursor == cursor }
+  claim if succeeds { result.convention == convention }
   claim if succeeds {
-    finds_word(result, reader.read(line, convention).words, cursor)
+    finds_word(result.here, reader.read(line, convention).words, cursor)
   }
 
-  claim if succeeds { finds_typed(result, line, cursor, convention) }
-
-  before = read_before(line, cursor, convention)
+  front = line.slice(0, cursor) else fail BadCursor { at: cursor }
   whole = reader.read(line, convention)
   proof index_is_typed(whole.words, line, cursor, convention)
-  var here = location_in(whole, before, cursor)
-  if convention is :windows and line.get(cursor) == '"' {
-    // An odd run is left whole, since its mark was probably meant to close a quote, as in "C:\|".
-    run = final_backslashes(line[..cursor])
-    proof windows_holds_the_whole_run(line.bytes[..cursor])
-    if run % 2 == 0 { here.prefix.truncate(here.prefix.size - run / 2) }
+  var here = location_in(whole, reader.read(front, convention), cursor)
+  held = held_backslashes(front, here.quote, convention)
+  var held_in_prefix = if convention is :windows { held } else { 0 }
+
+  // An odd run is left whole, since its mark was probably meant to close a quote, as in "C:\|".
+  if convention is :windows and line.get(cursor) == '"' and held % 2 == 0 {
+    held_in_prefix = held / 2
+    here.prefix.truncate(here.prefix.size - held / 2)
   }
 
-  here
+  proof located(here, line, cursor, whole, convention)
+  has_open_quote = whole.incomplete is some(:quote(_))
+  Site { line, cursor, convention, here, has_open_quote, held, held_in_prefix }
 }
 
-pub fn final_backslashes(text: Str) -> Size { text.size - text.trim_end_chars(`\`).size }
+// `front` is the text before the cursor, and `quote` is the one that it leaves open.
+fn held_backslashes(front: Str, quote: OpenQuote?, convention: Convention) -> Size {
+  spec at_cursor = meaning.reading(front, convention)
+  proved require (quote?.mark == :single) == (at_cursor.place == :quoted(:single))
+  claim result == at_cursor.held
+
+  run = front.size - front.trim_end_chars(`\`).size
+  proof windows_holds_the_whole_run(front)
+  proof posix_holds_an_odd_run(front, run)
+  match convention {
+    :posix => if quote?.mark == :single { 0 } else { run % 2 }
+    :windows => run
+    :doubled => 0
+  }
+}
+
+// The cursor, or the far side of its quote's mark if that's right at it. Such a mark was meant to
+// close the quote, even where splitting finds it escaped, as in "C:\|" on Windows.
+pub fn Site.past_closing_mark(self) -> Size {
+  is_at_mark = @here.quote is some(open) and @line.get(@cursor) == open.mark.byte
+  @cursor + Int(is_at_mark)
+}
 
 // The new line is the old one with that edit, and the cursor is in what was inserted.
 pub spec fn is_edit_of(done: Completion, line: [u8]) -> Bool {
@@ -135,14 +182,8 @@ pub spec fn reads_back(
 
 // Whether a completion keeps the rest of the cursor's word, by the rule in README.md. An unclosed
 // quote is always in the word that runs to the end of the line.
-pub spec fn keeps_rest(
-  line: Str,
-  cursor: Int,
-  word: Word,
-  whole: Partial,
-  convention: Convention,
-) -> Bool {
-  whole.incomplete is some(:quote(_))
+pub spec fn keeps_rest(line: Str, cursor: Int, word: Word, convention: Convention) -> Bool {
+  meaning.has_open_quote(line, convention)
     and (word.span.end == line.size or any at, byte in line.bytes {
       cursor <= at < word.span.end and conventions.is_blank(convention, byte)
     })
@@ -169,73 +210,41 @@ pub spec fn spares_later_words(
   line: Str,
   cursor: Int,
   here: Location,
-  whole: Partial,
   convention: Convention,
 ) -> Bool {
   word = here.word else return splits_at(line, end, here.index, convention)
-  if keeps_rest(line, cursor, word, whole, convention) {
+  if keeps_rest(line, cursor, word, convention) {
     end == past_mark(line, cursor, here.quote)
   } else {
     end == word.span.end and splits_at(line, end, here.index + 1, convention)
   }
 }
 
-pub fn complete(line: Str, cursor: Int, word: Str, convention: Convention) -> Completion
-    fails BadCursor {
-  claim succeeds == is_cursor(line, cursor)
-  claim if succeeds {
-    reads_back(
-      result,
-      meaning.reading(line.bytes[..cursor], convention).words + [word.bytes],
-      line,
-      convention,
-    )
-  }
-
-  claim if succeeds and meaning.is_finished(meaning.reading(line, convention), convention) {
+pub fn complete(site: Site, word: Str) -> Completion {
+  spec line = site.line
+  spec convention = site.convention
+  spec earlier = meaning.reading(line.bytes[..site.cursor], convention).words
+  claim reads_back(result, earlier + [word.bytes], line, convention)
+  claim if meaning.is_finished(meaning.reading(line, convention), convention) {
     meaning.is_finished(meaning.reading(result.line, convention), convention)
   }
 
-  claim if succeeds {
-    spares_later_words(
-      result.replaced.end,
-      line,
-      cursor,
-      locate(line, cursor, convention),
-      reader.read(line, convention),
-      convention,
-    )
-  }
+  claim spares_later_words(result.replaced.end, line, site.cursor, site.here, convention)
 
-  before = read_before(line, cursor, convention)
-  whole = reader.read(line, convention)
-  proof index_is_typed(whole.words, line, cursor, convention)
-  here = location_in(whole, before, cursor)
-  replaced = if here.word is some(old_word) {
-    proof word_has_edges(line, cursor, here.index, whole.words, convention)
-    Span {
-      start: old_word.span.start,
-      end: replaced_end(line, cursor, old_word, here.quote, whole, convention),
-    }
+  replaced = if site.here.word is some(old_word) {
+    Span { start: old_word.span.start, end: replaced_end(site, old_word) }
   } else {
-    proof gap_has_edges(line, cursor, whole.words, convention)
-
     // A word that split a backslash from its line break would be escaped by it.
-    at = if before.incomplete is some(:escape(backslash)) { backslash } else { cursor }
+    at = site.cursor - site.held
     Span { start: at, end: at }
   }
 
-  quoted = match typed_mark(line, here, convention) {
-    some(mark) => writer.quote_with(word, convention, mark)
-    none => writer.quote(word, convention)
+  quoted = match typed_mark(site) {
+    some(mark) => writer.quote_with(word, site.convention, mark)
+    none => writer.quote(word, site.convention)
   }
 
-  prove meaning.ends_between_words(
-    line.bytes[..replaced.start],
-    meaning.reading(line.bytes[..cursor], convention).words,
-    convention,
-  )
-  splice(line, replaced, quoted, convention)
+  splice(site.line, replaced, quoted, site.convention)
 }
 
 // Puts one written word in place of a span that begins between words.
@@ -275,47 +284,29 @@ fn splice(line: Str, replaced: Span, quoted: Str, convention: Convention) -> Com
 
 // A completion replaces the whole of the cursor's word. But an unclosed quote makes that word seem
 // to run on into the next ones, as in `cp "my fi| "other file"`, and those mustn't be deleted.
-fn replaced_end(
-  line: Str,
-  cursor: Size,
-  word: Word,
-  quote: OpenQuote?,
-  whole: Partial,
-  convention: Convention,
-) -> Size {
-  proved require cursor <= word.span.end <= line.size
-  proved require line.is_boundary(cursor) and line.is_boundary(word.span.end)
-  claim cursor <= result <= line.size and line.is_boundary(result)
+fn replaced_end(site: Site, word: Word) -> Size {
+  proved require site.here.word == word
   claim result
-    == if keeps_rest(line, cursor, word, whole, convention) {
-      past_mark(line, cursor, quote)
+    == if keeps_rest(site.line, site.cursor, word, site.convention) {
+      past_mark(site.line, site.cursor, site.here.quote)
     } else {
       word.span.end
     }
 
-  word_end = word.span.end
-  if whole.incomplete is not some(:quote(_)) { return word_end }
+  if not site.has_open_quote { return word.span.end }
 
   // Only the word that runs to the end of the line can have the unclosed quote.
-  is_closed = word_end < line.size
-  has_blank = line.bytes[cursor..word_end].any(byte => conventions.is_blank(convention, byte))
-  if is_closed and not has_blank { return word_end }
-
-  // A mark that's right at the cursor was meant to close its quote, as in "C:\|" on Windows.
-  if quote is some(open) and line.get(cursor) == open.mark.byte { cursor + 1 } else { cursor }
+  is_closed = word.span.end < site.line.size
+  rest = site.line.bytes[site.cursor..word.span.end]
+  has_blank = rest.any(byte => conventions.is_blank(site.convention, byte))
+  if is_closed and not has_blank { word.span.end } else { site.past_closing_mark() }
 }
 
 // The kind of quote that the user chose: the one that the cursor is in, or that begins the word.
-fn typed_mark(line: Str, here: Location, convention: Convention) -> Mark? {
-  proved require if here.word is some(word) { word.span.start < line.size }
-
-  if here.quote is some(open) { return open.mark }
-  word = try here.word
-  conventions.opened_by(convention, line[word.span.start])
-}
-
-fn read_before(line: Str, cursor: Int, convention: Convention) -> Partial fails BadCursor {
-  reader.read(line.slice(0, cursor) else fail BadCursor { at: cursor }, convention)
+fn typed_mark(site: Site) -> Mark? {
+  if site.here.quote is some(open) { return open.mark }
+  word = try site.here.word
+  conventions.opened_by(site.convention, site.line[word.span.start])
 }
 
 // `whole` is the line, and `before` is the part of it that's before the cursor.

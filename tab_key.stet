@@ -3,7 +3,7 @@
 part proofs/tab_key
 
 import ./conventions { Convention, Mark }
-import ./editor { BadCursor, Completion, Location }
+import ./editor { Completion, Location, Site }
 import ./matching { Candidate, Found }
 import ./meaning { reading }
 import ./positions
@@ -138,98 +138,66 @@ spec fn is_extended(
     }
 }
 
-pub fn press(
-  line: Str,
-  cursor: Int,
-  convention: Convention,
-  candidates: [Candidate],
-  ignore_case: Bool,
-) -> Tab fails BadCursor {
-  claim succeeds == editor.is_cursor(line, cursor)
-  claim if succeeds { editor.is_edit_of(result.completion, line) }
-  claim if succeeds { is_empty_if_idle(result.completion, line, cursor) }
-  claim if succeeds and editor.locate(line, cursor, convention) returns here {
-    spec found = matching.find(here.prefix, candidates, ignore_case)
-    spec is_wanted = found.is_done() or not found.addition.is_empty()
-    result.matches == found.matches
-      and result.kept == found.kept
-      and if is_wanted and is_place_to_edit(here, line, cursor, convention) {
-        is_edge(here, line, cursor, convention)
-          and is_extended(result.completion, line, cursor, here, found, convention)
-      } else {
-        result.completion == edited(line, cursor, cursor, "")
-      }
+pub fn press(site: Site, candidates: [Candidate], ignore_case: Bool) -> Tab {
+  found = matching.find(site.here.prefix, candidates, ignore_case)
+  Tab { completion: add_found(site, found), matches: found.matches, kept: found.kept }
+}
+
+pub fn choose(site: Site, chosen: Candidate, ignore_case: Bool) -> Completion {
+  spec here = site.here
+  spec alone = matching.find(here.prefix, [chosen], ignore_case)
+  spec words = meaning.words(result.line.bytes[..result.cursor], site.convention)
+  spec extended = here.prefix.bytes + alone.addition.bytes
+  claim if not is_place_to_edit(here, site.line, site.cursor, site.convention) {
+    alone.matches.is_empty() or words.get(here.index) == alone.kept.bytes + chosen.word.bytes
+  } else if alone.is_done() {
+    words.get(here.index) == extended
+  } else {
+    editor.prefix_at(result.line, result.cursor, site.convention) == extended
   }
 
-  here = editor.locate(line, cursor, convention)
-  proof located(here, line, cursor, reader.read(line, convention), convention)
-  found = matching.find(here.prefix, candidates, ignore_case)
+  found = matching.find(site.here.prefix, [chosen], ignore_case)
+  if found.matches.is_empty() or can_edit(site) {
+    add_found(site, found)
+  } else {
+    editor.complete(site, found.kept + chosen.word)
+  }
+}
+
+fn add_found(site: Site, found: Found) -> Completion {
+  spec is_wanted = found.is_done() or not found.addition.is_empty()
+  claim editor.is_edit_of(result, site.line) and is_empty_if_idle(result, site.line, site.cursor)
+  claim if is_wanted and is_place_to_edit(site.here, site.line, site.cursor, site.convention) {
+    is_edge(site.here, site.line, site.cursor, site.convention)
+      and is_extended(result, site.line, site.cursor, site.here, found, site.convention)
+  } else {
+    result == edited(site.line, site.cursor, site.cursor, "")
+  }
+
   has_work = found.is_done() or not found.addition.is_empty()
-  if not (has_work and can_edit(line, cursor, here, convention)) {
-    return Tab {
-      matches: found.matches,
-      completion: edited(line, cursor, cursor, ""),
-      kept: found.kept,
-    }
-  }
+  if not (has_work and can_edit(site)) { return edited(site.line, site.cursor, site.cursor, "") }
 
-  var completion = extend_word(line, cursor, here, found, convention)
+  var completion = extend_word(site, found)
   if found.is_done() and completion.cursor == completion.line.size {
     completion.line.push(' ')
     completion.inserted.push(' ')
     completion.cursor += 1
   }
 
-  prove is_extended(completion, line, cursor, here, found, convention)
-
   // A word that's written afresh may come out as it was.
-  if completion.cursor == cursor and completion.line == line {
-    completion = edited(line, cursor, cursor, "")
-    prove completion.line == line
-    prove is_extended(completion, line, cursor, here, found, convention)
+  if completion.cursor == site.cursor and completion.line == site.line {
+    completion = edited(site.line, site.cursor, site.cursor, "")
   }
 
-  Tab { matches: found.matches, completion, kept: found.kept }
+  completion
 }
 
-pub fn choose(
-  line: Str,
-  cursor: Int,
-  convention: Convention,
-  chosen: Candidate,
-  ignore_case: Bool,
-) -> Completion fails BadCursor {
-  claim if succeeds and editor.locate(line, cursor, convention) returns here {
-    spec found = matching.find(here.prefix, [chosen], ignore_case)
-    spec words = meaning.words(result.line.bytes[..result.cursor], convention)
-    spec extended = here.prefix.bytes + found.addition.bytes
-    if not is_place_to_edit(here, line, cursor, convention) {
-      found.matches.is_empty() or words.get(here.index) == found.kept.bytes + chosen.word.bytes
-    } else if found.is_done() {
-      words.get(here.index) == extended
-    } else {
-      editor.prefix_at(result.line, result.cursor, convention) == extended
-    }
-  }
+fn extend_word(site: Site, found: Found) -> Completion {
+  spec line = site.line
+  spec cursor = site.cursor
+  spec here = site.here
+  spec convention = site.convention
 
-  pressed = press(line, cursor, convention, [chosen], ignore_case)
-  here = editor.locate(line, cursor, convention)
-  proof located(here, line, cursor, reader.read(line, convention), convention)
-  if pressed.matches.is_empty() or can_edit(line, cursor, here, convention) {
-    return pressed.completion
-  }
-
-  editor.complete(line, cursor, pressed.kept + chosen.word, convention)
-}
-
-fn extend_word(
-  line: Str,
-  cursor: Size,
-  here: Location,
-  found: Found,
-  convention: Convention,
-) -> Completion fails BadCursor {
-  proved require editor.is_cursor(line, cursor) and is_location(here, line, cursor, convention)
   proved require is_edge(here, line, cursor, convention)
   proved require found.is_done() or not found.addition.is_empty()
 
@@ -237,114 +205,94 @@ fn extend_word(
   spec word = here.prefix.bytes + found.addition.bytes
   spec end = editor.past_mark(line, cursor, here.quote)
 
-  claim succeeds
-  claim if succeeds {
-    keeps_text(result, line, edit_start(here, cursor, convention), line.bytes[cursor..])
-  }
-
-  claim if succeeds { reaches(result, earlier, word, convention) }
-  claim if succeeds and found.is_done() {
+  claim keeps_text(result, line, edit_start(here, cursor, convention), line.bytes[cursor..])
+  claim reaches(result, earlier, word, convention)
+  claim if found.is_done() {
     meaning.is_finished(reading(result.line.bytes[..result.cursor], convention), convention)
   }
 
-  claim if succeeds and (found.is_done() or here.quote is none or end > cursor) {
+  claim if found.is_done() or here.quote is none or end > cursor {
     meaning.continues_with(result.line, earlier + [word], line.bytes[end..], convention)
   }
 
-  if here.quote is some(open) {
-    add_in_quote(line, cursor, open.mark, found, convention)
-  } else if convention is :posix {
-    add_escaped(line, cursor, here, found.addition)
+  if site.here.quote is some(open) {
+    add_in_quote(site, open.mark, found)
+  } else if site.convention is :posix {
+    add_escaped(site.line, site.cursor, site.here, found.addition)
   } else {
-    editor.complete(line, cursor, here.prefix + found.addition, convention)
+    editor.complete(site, site.here.prefix + found.addition)
   }
 }
 
 // Tab edits between words and at the end of one, which includes just inside its closing mark.
-fn can_edit(line: Str, cursor: Size, here: Location, convention: Convention) -> Bool {
-  proved require editor.is_cursor(line, cursor) and is_location(here, line, cursor, convention)
-  claim if result { is_edge(here, line, cursor, convention) }
-  claim result == is_place_to_edit(here, line, cursor, convention)
-
-  proof posix_holds_an_odd_run(line.bytes[..cursor], editor.final_backslashes(line[..cursor]))
+fn can_edit(site: Site) -> Bool {
+  claim if result { is_edge(site.here, site.line, site.cursor, site.convention) }
+  claim result == is_place_to_edit(site.here, site.line, site.cursor, site.convention)
 
   // Half an escape would take the first character that was added.
-  has_escapes = convention is :posix and here.quote?.mark != :single
-  if has_escapes and editor.final_backslashes(line[..cursor]) % 2 == 1 { return false }
+  if site.convention is :posix and site.held > 0 { return false }
 
-  proof edges(here, line, cursor, convention)
-  word = here.word else return true
+  proof edges(site.here, site.line, site.cursor, site.convention)
+  word = site.here.word else return true
 
   // A shell would take what was added as more of a pattern, a command or an expansion.
-  if convention is :posix and shell.would_obey(line.bytes[word.span.start..cursor]) { return false }
+  begun = site.line.bytes[word.span.start..site.cursor]
+  if site.convention is :posix and shell.would_obey(begun) { return false }
 
-  open = here.quote else return word.span.end == cursor
-  end = cursor + Int(line.get(cursor) == open.mark.byte)
+  end = site.past_closing_mark()
   if word.span.end == end { return true }
 
   // An unclosed quote makes a word seem to run on into the next, as in `cp "my fi| "other file"`.
-  line.get(end) is some(byte)
-    and conventions.is_blank(convention, byte)
-    and reader.read(line, convention).incomplete is some(:quote(_))
+  is_at_blank = site.line.get(end) is some(byte) and conventions.is_blank(site.convention, byte)
+  is_at_blank and site.here.quote is not none and site.has_open_quote
 }
 
-fn add_in_quote(
-  line: Str,
-  cursor: Size,
-  mark: Mark,
-  found: Found,
-  convention: Convention,
-) -> Completion {
-  proved require editor.is_cursor(line, cursor) and conventions.has_mark(convention, mark)
-
+fn add_in_quote(site: Site, mark: Mark, found: Found) -> Completion {
+  spec line = site.line
+  spec cursor = site.cursor
+  spec convention = site.convention
   spec typed = reading(line.bytes[..cursor], convention)
-  spec end = cursor + Int(line.get(cursor) == mark.byte)
-  spec word = editor.prefix_at(line, cursor, convention) + found.addition.bytes
+  spec word = site.here.prefix.bytes + found.addition.bytes
+  spec past = editor.past_mark(line, cursor, site.here.quote)
 
-  proved require typed.place == :quoted(mark) and (typed.held == 0 or convention is :windows)
-  proved require is_blank_or_end(line, end, convention)
+  proved require site.here.quote?.mark == mark and is_edge(site.here, line, cursor, convention)
   claim keeps_text(result, line, cursor - typed.held, line.bytes[cursor..])
   claim reaches(result, typed.words, word, convention)
   claim if found.is_done() {
     meaning.is_finished(reading(result.line.bytes[..result.cursor], convention), convention)
   }
 
-  claim if found.is_done() or end > cursor {
-    meaning.continues_with(result.line, typed.words + [word], line.bytes[end..], convention)
+  claim if found.is_done() or past > cursor {
+    meaning.continues_with(result.line, typed.words + [word], line.bytes[past..], convention)
   }
 
-  is_at_mark = line.get(cursor) == mark.byte
-
   // What Windows backslashes mean depends on what follows them, so the prefix's are written again.
-  run = if convention is :windows { editor.final_backslashes(line[..cursor]) } else { 0 }
-  meant = if is_at_mark and run % 2 == 0 { run / 2 } else { run }
-  text = line[cursor - meant..cursor] + found.addition
+  text = site.line[site.cursor - site.held_in_prefix..site.cursor] + found.addition
 
   // Typing between a doubled backslash and its mark would turn it into two.
-  is_doubled = convention is :windows and is_at_mark and text.ends_with(`\`)
+  is_at_mark = site.past_closing_mark() > site.cursor
+  is_doubled = site.convention is :windows and is_at_mark and text.ends_with(`\`)
   leaves_quote = found.is_done() or is_doubled
-  quoted = writer.quote_with(text, convention, mark, is_closed: leaves_quote)
-  done = edited(line, cursor - run, cursor + Int(leaves_quote and is_at_mark), quoted[1..])
+  quoted = writer.quote_with(text, site.convention, mark, is_closed: leaves_quote)
+  end = if leaves_quote { site.past_closing_mark() } else { site.cursor }
+  done = edited(site.line, site.cursor - site.held, end, quoted[1..])
   proof {
-    front = line.bytes[..cursor - run]
+    front = line.bytes[..cursor - site.held]
     written = front + quoted.bytes[1..]
-    if convention is :windows { editor.windows_holds_the_whole_run(line.bytes[..cursor]) }
-    prove run == typed.held
-    before_held(line, cursor, run, convention)
-    prove line.bytes[cursor - meant..cursor] == repeated_byte('\\', meant)
+    before_held(line, cursor, site.held, convention)
     prove word == typed.word + text.bytes
     prove [mark.byte] + quoted.bytes[1..] == quoted.bytes
     meaning.word_goes_on(front, [mark.byte], quoted.bytes[1..], convention)
     prove done.line.bytes[..done.cursor] == written
     prove meaning.words(written, convention) == typed.words + [word]
     if leaves_quote {
-      meaning.blank_separates(written, line.bytes[end..], convention)
-      prove done.line.bytes == written + line.bytes[end..]
+      meaning.blank_separates(written, line.bytes[past..], convention)
+      prove done.line.bytes == written + line.bytes[past..]
     } else if is_at_mark {
       prove reading(written, convention).held == 0
       prove meaning.words(written + [mark.byte], convention) == typed.words + [word]
-      meaning.blank_separates(written + [mark.byte], line.bytes[end..], convention)
-      prove done.line.bytes == written + [mark.byte] + line.bytes[end..]
+      meaning.blank_separates(written + [mark.byte], line.bytes[past..], convention)
+      prove done.line.bytes == written + [mark.byte] + line.bytes[past..]
     }
   }
 

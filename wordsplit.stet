@@ -133,7 +133,7 @@ pub fn locate(line: Str, cursor: Int, convention: Convention) -> Location fails 
 
   claim if succeeds { editor.finds_typed(result, line, cursor, convention) }
 
-  editor.locate(line, cursor, convention)
+  editor.survey(line, cursor, convention).here
 }
 
 // Puts `word` in place of the cursor's word, or inserts it if the cursor is between words. Pass the
@@ -162,12 +162,11 @@ pub fn complete(line: Str, cursor: Int, word: Str, convention: Convention) -> Co
       line,
       cursor,
       locate(line, cursor, convention),
-      parse_partial(line, convention),
       convention,
     )
   }
 
-  editor.complete(line, cursor, word, convention)
+  editor.complete(editor.survey(line, cursor, convention), word)
 }
 
 // Does what a Tab key does. It finds the candidates that match the cursor's prefix, and extends the
@@ -196,7 +195,7 @@ pub fn tab(
       }
   }
 
-  tab_key.press(line, cursor, convention, candidates, ignore_case)
+  tab_key.press(editor.survey(line, cursor, convention), candidates, ignore_case)
 }
 
 // Writes one of the matches that `tab` found, as a menu needs. Pass the same `ignore_case`. Where
@@ -221,5 +220,5 @@ pub fn choose(
     }
   }
 
-  tab_key.choose(line, cursor, convention, chosen, ignore_case)
+  tab_key.choose(editor.survey(line, cursor, convention), chosen, ignore_case)
 }

@@ -31,7 +31,7 @@ proof fn index_is_typed(words: [Word], line: [u8], cursor: Int, convention: Conv
 }
 
 // The text before the cursor's word has just the earlier words, and the text after it the later.
-pub proof fn word_has_edges(
+proof fn word_has_edges(
   line: [u8],
   cursor: Int,
   index: Int,
@@ -60,7 +60,7 @@ pub proof fn word_has_edges(
 }
 
 // A cursor that touches no word is between two, unless it's just after a held backslash.
-pub proof fn gap_has_edges(line: [u8], cursor: Int, words: [Word], convention: Convention) {
+proof fn gap_has_edges(line: [u8], cursor: Int, words: [Word], convention: Convention) {
   require 0 <= cursor <= line.size, reader.spans(words) == positions.spans_of(line, convention)
   require every word in words { word.span.end < cursor or cursor < word.span.start }
 
@@ -85,8 +85,59 @@ pub proof fn gap_has_edges(line: [u8], cursor: Int, words: [Word], convention: C
   prove line[..at] + line[at..] == line
 }
 
+// What `locate` finds, in words that don't call the reader.
+pub spec fn is_location(here: Location, line: [u8], cursor: Int, convention: Convention) -> Bool {
+  if not finds_typed(here, line, cursor, convention) { return false }
+
+  typed = meaning.reading(line[..cursor], convention)
+  spans = positions.spans_of(line, convention)
+  match here.word {
+    some(word) => {
+      spans.get(here.index) == (Int(word.span.start), Int(word.span.end))
+        and meaning.words(line, convention).get(here.index) == word.text.bytes
+        and word.span.start <= cursor <= word.span.end
+        and meaning.ends_between_words(line[..word.span.start], typed.words, convention)
+        and splits_at(line, word.span.end, here.index + 1, convention)
+    }
+    none => {
+      (every span in spans { span.1 < cursor or cursor < span.0 })
+        and typed.place is :between_words
+        and typed.held <= cursor
+        and meaning.ends_between_words(line[..cursor - typed.held], typed.words, convention)
+        and splits_at(line, cursor - typed.held, here.index, convention)
+    }
+  }
+}
+
+proof fn located(here: Location, line: [u8], cursor: Int, whole: Partial, convention: Convention) {
+  require finds_typed(here, line, cursor, convention)
+  require finds_word(here, whole.words, cursor)
+  require reader.is_ending(whole, meaning.reading(line, convention), convention)
+  require reader.spans(whole.words) == positions.spans_of(line, convention)
+
+  claim is_location(here, line, cursor, convention)
+
+  if here.word is none {
+    gap_has_edges(line, cursor, whole.words, convention)
+  } else {
+    word_has_edges(line, cursor, here.index, whole.words, convention)
+  }
+}
+
+// Outside single quotes, POSIX backslashes escape each other in pairs.
+proof fn posix_holds_an_odd_run(line: [u8], run: Int) {
+  spec end = meaning.reading(line, :posix)
+
+  require 0 <= run <= line.size, line.get(line.size - run - 1) != '\\'
+  require every at in line.size - run..line.size { line[at] == '\\' }
+
+  claim end.held == if end.place == :quoted(:single) { 0 } else { run % 2 }
+
+  if run > 0 { posix_holds_an_odd_run(line[..line.size - 1], run - 1) }
+}
+
 // What's held at the end of a Windows line is all of the backslashes that end it.
-pub proof fn windows_holds_the_whole_run(line: [u8]) {
+proof fn windows_holds_the_whole_run(line: [u8]) {
   spec start = line.size - meaning.reading(line, :windows).held
 
   claim start >= 0 and line.get(start - 1) != '\\'
