@@ -3,6 +3,7 @@
 part proofs/editor
 
 import ./conventions { Convention, Mark }
+import ./edits { Completion, Edit }
 import ./meaning
 import ./positions
 import ./reader { OpenQuote, Partial, Span, Word }
@@ -28,15 +29,6 @@ pub data Location {
   prefix: Text,
   // The quote that the text before the cursor leaves open, even if the rest of the line closes it.
   quote: OpenQuote?,
-}
-
-pub data Completion {
-  // The new line, and a cursor that's just after the completed word.
-  line: Text,
-  cursor: Size,
-  // The same change as an edit to the old line, for an editor that has its own buffer.
-  replaced: Span,
-  inserted: Text,
 }
 
 // A cursor in a line, with all that an edit there has to know. Only `survey` works that out, so
@@ -155,29 +147,37 @@ pub fn Site.past_closing_mark(self) -> Size {
   @cursor + Int(is_at_mark)
 }
 
-// The new line is the old one with that edit, and the cursor is in what was inserted.
-pub spec fn is_edit_of(done: Completion, line: [u8]) -> Bool {
-  done.replaced.start <= done.replaced.end <= line.size
-    and done.line.bytes
-      == line[..done.replaced.start] + done.inserted.bytes + line[done.replaced.end..]
-    and done.replaced.start <= done.cursor <= done.replaced.start + done.inserted.size
+// Whether `front` has just these words, and ends at the end of the last, with no quote open.
+pub spec fn ends_with_word(front: [u8], words: [List<u8>], convention: Convention) -> Bool {
+  end = meaning.reading(front, convention)
+  meaning.is_finished(end, convention)
+    and end.place is not :between_words
+    and meaning.words_of(end, convention) == words
 }
 
 // The new line has the words `first`, and the cursor is at the end of the last of them, with no
-// quote open. What was kept after that is read as it would be on its own.
+// quote open. What's left after that is read as it would be on its own.
 pub spec fn reads_back(
-  done: Completion,
+  now: Completion,
   first: [List<u8>],
   line: [u8],
   convention: Convention,
 ) -> Bool {
-  if not is_edit_of(done, line) { return false }
+  edits.is_edit_of(now, line)
+    and ends_with_word(now.line.bytes[..now.cursor], first, convention)
+    and meaning.continues_with(now.line, first, line[now.replaced.end..], convention)
+}
 
-  typed = meaning.reading(done.line.bytes[..done.cursor], convention)
-  meaning.is_finished(typed, convention)
-    and typed.place is not :between_words
-    and meaning.words_of(typed, convention) == first
-    and meaning.continues_with(done.line, first, line[done.replaced.end..], convention)
+// Whether an edit puts `word` in place of the cursor's word, or between words, and spares the rest.
+spec fn replaces_word(change: Edit, site: Site, word: [u8]) -> Bool {
+  if not change.fits(site.line) { return false }
+
+  line = site.line
+  words = meaning.reading(line.bytes[..site.cursor], site.convention).words + [word]
+  ends_with_word(change.front(line), words, site.convention)
+    and change.keeps_words_apart(line, site.convention)
+    and change.replaced.start == (site.here.word?.span.start else site.cursor - site.held)
+    and spares_later_words(change.replaced.end, line, site.cursor, site.here, site.convention)
 }
 
 // Whether a completion keeps the rest of the cursor's word, by the rule in README.md. An unclosed
@@ -220,16 +220,9 @@ pub spec fn spares_later_words(
   }
 }
 
-pub fn complete(site: Site, word: Str) -> Completion {
-  spec line = site.line
-  spec convention = site.convention
-  spec earlier = meaning.reading(line.bytes[..site.cursor], convention).words
-  claim reads_back(result, earlier + [word.bytes], line, convention)
-  claim if meaning.is_finished(meaning.reading(line, convention), convention) {
-    meaning.is_finished(meaning.reading(result.line, convention), convention)
-  }
-
-  claim spares_later_words(result.replaced.end, line, site.cursor, site.here, convention)
+// The edit that a completion makes.
+pub fn replace_word(site: Site, word: Str) -> Edit {
+  claim replaces_word(result, site, word)
 
   replaced = if site.here.word is some(old_word) {
     Span { start: old_word.span.start, end: replaced_end(site, old_word) }
@@ -244,42 +237,8 @@ pub fn complete(site: Site, word: Str) -> Completion {
     none => writer.quote(word, site.convention)
   }
 
-  splice(site.line, replaced, quoted, site.convention)
-}
-
-// Puts one written word in place of a span that begins between words.
-fn splice(line: Str, replaced: Span, quoted: Str, convention: Convention) -> Completion {
-  proved require replaced.start <= replaced.end <= line.size
-  proved require line.is_boundary(replaced.start) and line.is_boundary(replaced.end)
-
-  spec earlier = meaning.reading(line.bytes[..replaced.start], convention).words
-  spec written = meaning.reading(quoted, convention)
-
-  proved require meaning.ends_between_words(line.bytes[..replaced.start], earlier, convention)
-  proved require meaning.is_finished(written, convention) and written.place is not :between_words
-  claim result.replaced == replaced
-  claim reads_back(result, earlier + meaning.words(quoted, convention), line, convention)
-
-  rest = line[replaced.end..]
-  would_touch = rest.get(0) is some(byte) and not conventions.is_blank(convention, byte)
-  inserted: Text = if would_touch { "{quoted} " } else { quoted }
-  spec typed = line.bytes[..replaced.start] + quoted.bytes
-  spec after = if would_touch { [' '] + rest.bytes } else { rest.bytes }
-  proof {
-    meaning.starts_afresh(line.bytes[..replaced.start], quoted, convention)
-    meaning.blank_separates(typed, after, convention)
-    meaning.starts_afresh([' '], rest, convention)
-    prove line.bytes[..replaced.start] + inserted.bytes + rest.bytes == typed + after
-    prove meaning.words(typed, convention) == earlier + meaning.words(quoted, convention)
-    prove meaning.continues_with(typed + after, meaning.words(typed, convention), rest, convention)
-  }
-
-  Completion {
-    line: "{line[..replaced.start]}{inserted}{rest}",
-    cursor: replaced.start + quoted.size,
-    replaced,
-    inserted,
-  }
+  proof meaning.starts_afresh(site.line.bytes[..replaced.start], quoted, site.convention)
+  edits.ending_word(site.line, replaced, quoted, site.convention)
 }
 
 // A completion replaces the whole of the cursor's word. But an unclosed quote makes that word seem

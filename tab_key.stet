@@ -3,7 +3,8 @@
 part proofs/tab_key
 
 import ./conventions { Convention, Mark }
-import ./editor { Completion, Location, Site }
+import ./editor { Location, Site }
+import ./edits { Completion, Edit }
 import ./matching { Candidate, Found }
 import ./meaning { reading }
 import ./positions
@@ -21,13 +22,6 @@ pub data Tab {
   kept: Text = "",
 }
 
-// Whether the new line has the text before `start`, and later on it ends with `rest`.
-pub spec fn keeps_text(now: Completion, line: [u8], start: Int, rest: [u8]) -> Bool {
-  editor.is_edit_of(now, line)
-    and 0 <= start <= now.replaced.start
-    and now.line.bytes[now.replaced.start..].ends_with(rest)
-}
-
 // An editor takes any other edit for a change to its buffer.
 pub spec fn is_empty_if_idle(now: Completion, line: [u8], cursor: Int) -> Bool {
   if now.line.bytes == line and now.cursor == cursor {
@@ -35,26 +29,56 @@ pub spec fn is_empty_if_idle(now: Completion, line: [u8], cursor: Int) -> Bool {
   }
 }
 
-// Where Tab's edit may begin. Only under :posix does the word stay as it was typed.
-pub spec fn edit_start(here: Location, cursor: Int, convention: Convention) -> Int {
-  if convention is not :posix and here.word is some(word) { word.span.start } else { cursor }
+// Whether an edit leaves the text before the cursor's word, and the new line ends with all that was
+// after the cursor, and then `ending`. Only under :posix does the word stay as it was typed.
+spec fn keeps_text(change: Edit, site: Site, ending: [u8]) -> Bool {
+  is_respelled = site.convention is not :posix and site.here.word is not none
+  start = if is_respelled { site.here.word?.span.start else 0 } else { site.cursor }
+  change.fits(site.line)
+    and start <= change.replaced.start
+    and change.new_line(site.line)[change.replaced.start..]
+      .ends_with(site.line.bytes[site.cursor..] + ending)
 }
 
-// Whether the cursor is now at the end of `word`, after the words `earlier`, and no backslash
-// there waits on what follows.
-pub spec fn reaches(
-  now: Completion,
-  earlier: [List<u8>],
-  word: [u8],
-  convention: Convention,
-) -> Bool {
-  if now.cursor > now.line.size { return false }
+// The words up to the cursor, once what was found has been added to the last of them.
+spec fn grown_words(site: Site, found: Found) -> List<List<u8>> {
+  reading(site.line.bytes[..site.cursor], site.convention).words
+    + [site.here.prefix.bytes + found.addition.bytes]
+}
 
-  typed = reading(now.line.bytes[..now.cursor], convention)
-  typed.words == earlier
-    and typed.place is not :between_words
-    and meaning.words_of(typed, convention) == earlier + [word]
-    and (typed.held == 0 or convention is :windows and now.line.bytes.get(now.cursor) != '"')
+// Whether the new cursor is at the end of the grown word, and no backslash there waits on what
+// follows.
+spec fn ends_in_word(change: Edit, site: Site) -> Bool {
+  if not change.fits(site.line) { return false }
+
+  front = change.front(site.line)
+  end = reading(front, site.convention)
+  end.words == reading(site.line.bytes[..site.cursor], site.convention).words
+    and end.place is not :between_words
+    and (end.held == 0
+      or site.convention is :windows and change.new_line(site.line).get(front.size) != '"')
+}
+
+// Whether an edit writes what was found, and closes the quote of a done word. Unless that leaves a
+// quote open, the rest of the line is read as it would be on its own.
+spec fn writes_found(change: Edit, site: Site, found: Found) -> Bool {
+  if not change.fits(site.line) { return false }
+
+  line = site.line.bytes
+  convention = site.convention
+  front = change.front(line)
+  words = grown_words(site, found)
+  end = editor.past_mark(line, site.cursor, site.here.quote)
+  meaning.words(front, convention) == words
+    and (if found.is_done() { meaning.is_finished(reading(front, convention), convention) })
+    and if found.is_done() or site.here.quote is none or end > site.cursor {
+      meaning.continues_with(change.new_line(line), words, line[end..], convention)
+    }
+}
+
+// Whether an edit makes the cursor's word longer by what was found, and does nothing more.
+spec fn extends_word(change: Edit, site: Site, found: Found) -> Bool {
+  writes_found(change, site, found) and keeps_text(change, site, []) and ends_in_word(change, site)
 }
 
 spec fn is_blank_or_end(line: [u8], at: Int, convention: Convention) -> Bool {
@@ -109,38 +133,24 @@ spec fn is_edge(here: Location, line: [u8], cursor: Int, convention: Convention)
     }
 }
 
-// What's known of the line after Tab has edited it.
-spec fn is_extended(
-  now: Completion,
-  line: [u8],
-  cursor: Int,
-  here: Location,
-  found: Found,
-  convention: Convention,
-) -> Bool {
-  if not (0 <= cursor <= line.size and editor.is_edit_of(now, line)) { return false }
-
-  earlier = reading(line[..cursor], convention).words
-  word = here.prefix.bytes + found.addition.bytes
-  start = edit_start(here, cursor, convention)
-  end = editor.past_mark(line, cursor, here.quote)
-  typed = now.line.bytes[..now.cursor]
-  meaning.words(typed, convention) == earlier + [word]
-    and (keeps_text(now, line, start, line[cursor..])
-      or found.is_done() and keeps_text(now, line, start, line[cursor..] + [' ']))
-    and (if found.is_done() {
-      meaning.is_finished(reading(typed, convention), convention)
-    } else {
-      reaches(now, earlier, word, convention)
-    })
-    and if found.is_done() or here.quote is none or end > cursor {
-      meaning.continues_with(now.line, earlier + [word], line[end..], convention)
-    }
+// What Tab's edit does. Where it edits, it extends the word, and a space may follow a done one.
+spec fn is_tabs_edit(change: Edit, site: Site, found: Found) -> Bool {
+  is_wanted = found.is_done() or not found.addition.is_empty()
+  if is_wanted and is_place_to_edit(site.here, site.line, site.cursor, site.convention) {
+    is_edge(site.here, site.line, site.cursor, site.convention)
+      and (extends_word(change, site, found)
+        or found.is_done()
+          and writes_found(change, site, found)
+          and keeps_text(change, site, [' ']))
+  } else {
+    change == edits.empty_at(site.cursor)
+  }
 }
 
 pub fn press(site: Site, candidates: [Candidate], ignore_case: Bool) -> Tab {
   found = matching.find(site.here.prefix, candidates, ignore_case)
-  Tab { completion: add_found(site, found), matches: found.matches, kept: found.kept }
+  completion = tab_edit(site, found).apply(site.line)
+  Tab { matches: found.matches, completion, kept: found.kept }
 }
 
 pub fn choose(site: Site, chosen: Candidate, ignore_case: Bool) -> Completion {
@@ -158,69 +168,40 @@ pub fn choose(site: Site, chosen: Candidate, ignore_case: Bool) -> Completion {
 
   found = matching.find(site.here.prefix, [chosen], ignore_case)
   if found.matches.is_empty() or can_edit(site) {
-    add_found(site, found)
+    tab_edit(site, found).apply(site.line)
   } else {
-    editor.complete(site, found.kept + chosen.word)
+    editor.replace_word(site, found.kept + chosen.word).apply(site.line)
   }
 }
 
-fn add_found(site: Site, found: Found) -> Completion {
-  spec is_wanted = found.is_done() or not found.addition.is_empty()
-  claim editor.is_edit_of(result, site.line) and is_empty_if_idle(result, site.line, site.cursor)
-  claim if is_wanted and is_place_to_edit(site.here, site.line, site.cursor, site.convention) {
-    is_edge(site.here, site.line, site.cursor, site.convention)
-      and is_extended(result, site.line, site.cursor, site.here, found, site.convention)
-  } else {
-    result == edited(site.line, site.cursor, site.cursor, "")
+fn tab_edit(site: Site, found: Found) -> Edit {
+  claim result.fits(site.line) and is_tabs_edit(result, site, found)
+  claim if result.new_line(site.line) == site.line.bytes
+      and result.front(site.line).size == site.cursor {
+    result == edits.empty_at(site.cursor)
   }
 
   has_work = found.is_done() or not found.addition.is_empty()
-  if not (has_work and can_edit(site)) { return edited(site.line, site.cursor, site.cursor, "") }
+  if not (has_work and can_edit(site)) { return edits.empty_at(site.cursor) }
 
-  var completion = extend_word(site, found)
-  if found.is_done() and completion.cursor == completion.line.size {
-    completion.line.push(' ')
-    completion.inserted.push(' ')
-    completion.cursor += 1
-  }
+  var change = extend_word(site, found)
+  if found.is_done() and change.replaced.end == site.line.size { change.written.push(' ') }
 
   // A word that's written afresh may come out as it was.
-  if completion.cursor == site.cursor and completion.line == site.line {
-    completion = edited(site.line, site.cursor, site.cursor, "")
-  }
-
-  completion
+  if change.is_idle(site.line, site.cursor) { edits.empty_at(site.cursor) } else { change }
 }
 
-fn extend_word(site: Site, found: Found) -> Completion {
-  spec line = site.line
-  spec cursor = site.cursor
-  spec here = site.here
-  spec convention = site.convention
-
-  proved require is_edge(here, line, cursor, convention)
+fn extend_word(site: Site, found: Found) -> Edit {
+  proved require is_edge(site.here, site.line, site.cursor, site.convention)
   proved require found.is_done() or not found.addition.is_empty()
-
-  spec earlier = reading(line.bytes[..cursor], convention).words
-  spec word = here.prefix.bytes + found.addition.bytes
-  spec end = editor.past_mark(line, cursor, here.quote)
-
-  claim keeps_text(result, line, edit_start(here, cursor, convention), line.bytes[cursor..])
-  claim reaches(result, earlier, word, convention)
-  claim if found.is_done() {
-    meaning.is_finished(reading(result.line.bytes[..result.cursor], convention), convention)
-  }
-
-  claim if found.is_done() or here.quote is none or end > cursor {
-    meaning.continues_with(result.line, earlier + [word], line.bytes[end..], convention)
-  }
+  claim extends_word(result, site, found)
 
   if site.here.quote is some(open) {
     add_in_quote(site, open.mark, found)
   } else if site.convention is :posix {
-    add_escaped(site.line, site.cursor, site.here, found.addition)
+    add_escaped(site, found)
   } else {
-    editor.complete(site, site.here.prefix + found.addition)
+    editor.replace_word(site, site.here.prefix + found.addition)
   }
 }
 
@@ -247,24 +228,10 @@ fn can_edit(site: Site) -> Bool {
   is_at_blank and site.here.quote is not none and site.has_open_quote
 }
 
-fn add_in_quote(site: Site, mark: Mark, found: Found) -> Completion {
-  spec line = site.line
-  spec cursor = site.cursor
-  spec convention = site.convention
-  spec typed = reading(line.bytes[..cursor], convention)
-  spec word = site.here.prefix.bytes + found.addition.bytes
-  spec past = editor.past_mark(line, cursor, site.here.quote)
-
-  proved require site.here.quote?.mark == mark and is_edge(site.here, line, cursor, convention)
-  claim keeps_text(result, line, cursor - typed.held, line.bytes[cursor..])
-  claim reaches(result, typed.words, word, convention)
-  claim if found.is_done() {
-    meaning.is_finished(reading(result.line.bytes[..result.cursor], convention), convention)
-  }
-
-  claim if found.is_done() or past > cursor {
-    meaning.continues_with(result.line, typed.words + [word], line.bytes[past..], convention)
-  }
+fn add_in_quote(site: Site, mark: Mark, found: Found) -> Edit {
+  proved require is_edge(site.here, site.line, site.cursor, site.convention)
+  proved require site.here.quote?.mark == mark
+  claim extends_word(result, site, found)
 
   // What Windows backslashes mean depends on what follows them, so the prefix's are written again.
   text = site.line[site.cursor - site.held_in_prefix..site.cursor] + found.addition
@@ -275,66 +242,26 @@ fn add_in_quote(site: Site, mark: Mark, found: Found) -> Completion {
   leaves_quote = found.is_done() or is_doubled
   quoted = writer.quote_with(text, site.convention, mark, is_closed: leaves_quote)
   end = if leaves_quote { site.past_closing_mark() } else { site.cursor }
-  done = edited(site.line, site.cursor - site.held, end, quoted[1..])
-  proof {
-    front = line.bytes[..cursor - site.held]
-    written = front + quoted.bytes[1..]
-    before_held(line, cursor, site.held, convention)
-    prove word == typed.word + text.bytes
-    prove [mark.byte] + quoted.bytes[1..] == quoted.bytes
-    meaning.word_goes_on(front, [mark.byte], quoted.bytes[1..], convention)
-    prove done.line.bytes[..done.cursor] == written
-    prove meaning.words(written, convention) == typed.words + [word]
-    if leaves_quote {
-      meaning.blank_separates(written, line.bytes[past..], convention)
-      prove done.line.bytes == written + line.bytes[past..]
-    } else if is_at_mark {
-      prove reading(written, convention).held == 0
-      prove meaning.words(written + [mark.byte], convention) == typed.words + [word]
-      meaning.blank_separates(written + [mark.byte], line.bytes[past..], convention)
-      prove done.line.bytes == written + [mark.byte] + line.bytes[past..]
-    }
-  }
-
-  done
+  proof quote_goes_on(site, mark, text, quoted, leaves_quote)
+  Edit { replaced: Span { start: site.cursor - site.held, end }, written: quoted[1..] }
 }
 
 // Adds to a POSIX word outside any quote, or begins one.
-fn add_escaped(line: Str, cursor: Size, here: Location, addition: Str) -> Completion {
-  proved require editor.is_cursor(line, cursor)
+fn add_escaped(site: Site, found: Found) -> Edit {
+  proved require is_edge(site.here, site.line, site.cursor, :posix)
+  proved require site.convention is :posix and site.here.quote is none
+  claim extends_word(result, site, found)
 
-  spec typed = reading(line.bytes[..cursor], :posix)
+  is_empty_word = site.here.word is none and found.addition.is_empty()
+  written: Text = if is_empty_word {
+    "''"
+  } else {
+    writer.escape_after(site.here.prefix, found.addition)
+  }
 
-  proved require typed.held == 0
-  proved require typed.place == if here.word is none { :between_words } else { :bare }
-  claim result.replaced == Span { start: cursor, end: cursor }
-  claim editor.reads_back(result, typed.words + [typed.word + addition.bytes], line, :posix)
-
-  is_empty_word = here.word is none and addition.is_empty()
-  written: Text = if is_empty_word { "''" } else { writer.escape_after(here.prefix, addition) }
+  spec lead = if site.here.word is none { [] } else { "''".bytes }
+  proof meaning.word_goes_on(site.line.bytes[..site.cursor], lead, written, :posix)
 
   // A backslash and a line feed would join a new word to the next line's.
-  would_touch = line.get(cursor) is some(byte) and not conventions.is_blank(:posix, byte)
-  proof {
-    front = line.bytes[..cursor]
-    rest = line.bytes[cursor..]
-    meaning.word_goes_on(front, if here.word is none { [] } else { "''".bytes }, written, :posix)
-    prove meaning.words(front + written.bytes, :posix)
-      == typed.words + [typed.word + addition.bytes]
-    editor.gap_separates(front + written.bytes, rest, :posix)
-  }
-
-  edited(line, cursor, cursor, written, if would_touch { " " } else { "" })
-}
-
-// Replaces the bytes from `start` to `end`, and leaves the cursor between `written` and `gap`.
-fn edited(line: Str, start: Size, end: Size, written: Str, gap: Str = "") -> Completion {
-  proved require start <= end and editor.is_cursor(line, start) and editor.is_cursor(line, end)
-
-  Completion {
-    line: "{line[..start]}{written}{gap}{line[end..]}",
-    cursor: start + written.size,
-    replaced: Span { start, end },
-    inserted: written + gap,
-  }
+  edits.ending_word(site.line, Span { start: site.cursor, end: site.cursor }, written, :posix)
 }

@@ -9,6 +9,7 @@ must not panic
 
 import ./conventions
 import ./editor
+import ./edits
 import ./grammar
 import ./matching
 import ./meaning
@@ -25,7 +26,7 @@ pub type Partial = reader.Partial
 pub type OpenQuote = reader.OpenQuote
 pub type Incomplete = reader.Incomplete
 pub type Location = editor.Location
-pub type Completion = editor.Completion
+pub type Completion = edits.Completion
 pub type BadCursor = editor.BadCursor
 pub type Candidate = matching.Candidate
 pub type Kind = matching.Kind
@@ -166,7 +167,7 @@ pub fn complete(line: Str, cursor: Int, word: Str, convention: Convention) -> Co
     )
   }
 
-  editor.complete(editor.survey(line, cursor, convention), word)
+  editor.replace_word(editor.survey(line, cursor, convention), word).apply(line)
 }
 
 // Does what a Tab key does. It finds the candidates that match the cursor's prefix, and extends the
@@ -181,7 +182,7 @@ pub fn tab(
   ignore_case: Bool = false,
 ) -> Tab fails BadCursor {
   claim succeeds == editor.is_cursor(line, cursor)
-  claim if succeeds { editor.is_edit_of(result.completion, line) }
+  claim if succeeds { edits.is_edit_of(result.completion, line) }
   claim if succeeds { tab_key.is_empty_if_idle(result.completion, line, cursor) }
   claim if succeeds {
     spec prefix = locate(line, cursor, convention).prefix
@@ -209,7 +210,7 @@ pub fn choose(
   ignore_case: Bool = false,
 ) -> Completion fails BadCursor {
   claim succeeds == editor.is_cursor(line, cursor)
-  claim if succeeds { editor.is_edit_of(result, line) }
+  claim if succeeds { edits.is_edit_of(result, line) }
   claim if succeeds
       and locate(line, cursor, convention) returns here
       and tab(line, cursor, convention, [chosen], ignore_case) returns alone {

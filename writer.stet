@@ -14,7 +14,7 @@ pub spec fn spells(written: [u8], word: [u8], convention: Convention) -> Bool {
 }
 
 // Whether `written` is a line of just this word, which ends inside a quote.
-spec fn spells_so_far(written: [u8], word: [u8], convention: Convention, mark: Mark) -> Bool {
+pub spec fn spells_so_far(written: [u8], word: [u8], convention: Convention, mark: Mark) -> Bool {
   end = reading(written, convention)
   end.place == :quoted(mark)
     and (end.held == 0 or convention is :windows)

@@ -145,16 +145,3 @@ proof fn windows_holds_the_whole_run(line: [u8]) {
 
   if line.size > 0 { windows_holds_the_whole_run(line[..line.size - 1]) }
 }
-
-// A space is enough to keep any text apart from a finished line.
-pub proof fn gap_separates(first: [u8], rest: [u8], convention: Convention) {
-  spec would_touch = rest.get(0) is some(byte) and not conventions.is_blank(convention, byte)
-  spec after = if would_touch { [' '] + rest } else { rest }
-
-  require meaning.is_finished(meaning.reading(first, convention), convention)
-
-  claim meaning.continues_with(first + after, meaning.words(first, convention), rest, convention)
-
-  meaning.blank_separates(first, after, convention)
-  meaning.starts_afresh([' '], rest, convention)
-}

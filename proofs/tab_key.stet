@@ -2,6 +2,50 @@
 
 part of tab_key
 
+// `quoted` is `text` in a quote of its own. Without its opening mark, it carries on the cursor's
+// quote in place of the held backslashes.
+proof fn quote_goes_on(site: Site, mark: Mark, text: [u8], quoted: [u8], is_closed: Bool) {
+  spec line = site.line.bytes
+  spec convention = site.convention
+  spec typed = reading(line[..site.cursor], convention)
+  spec end = editor.past_mark(line, site.cursor, site.here.quote)
+
+  require is_edge(site.here, line, site.cursor, convention) and site.here.quote?.mark == mark
+  require quoted.get(0) == mark.byte
+  require if is_closed {
+    writer.spells(quoted, text, convention)
+  } else {
+    writer.spells_so_far(quoted, text, convention, mark)
+  }
+
+  spec front = line[..site.cursor - site.held] + quoted[1..]
+  spec alone = reading(quoted, convention)
+  spec words = typed.words + [typed.word + text]
+
+  claim reading(front, convention)
+    == meaning.Reading { ..alone, word: typed.word + alone.word, words: typed.words }
+
+  claim meaning.words(front, convention) == words
+  claim if is_closed {
+    meaning.continues_with(front + line[end..], words, line[end..], convention)
+  }
+
+  claim if not is_closed and end > site.cursor and alone.held == 0 {
+    meaning.continues_with(front + line[site.cursor..], words, line[end..], convention)
+  }
+
+  before_held(line, site.cursor, site.held, convention)
+  prove [mark.byte] + quoted[1..] == quoted
+  meaning.word_goes_on(line[..site.cursor - site.held], [mark.byte], quoted[1..], convention)
+  if is_closed {
+    meaning.blank_separates(front, line[end..], convention)
+  } else if end > site.cursor and alone.held == 0 {
+    prove meaning.words(front + [mark.byte], convention) == words
+    meaning.blank_separates(front + [mark.byte], line[end..], convention)
+    prove front + line[site.cursor..] == front + [mark.byte] + line[end..]
+  }
+}
+
 // Backslashes that are held in a quote have changed nothing else yet.
 proof fn before_held(line: [u8], cursor: Int, count: Int, convention: Convention) {
   require 0 <= count <= cursor <= line.size
