@@ -49,6 +49,8 @@ pub type Site {
   claim if @here.word is some(word) { reader.is_copied_from(word, @line) }
   claim @has_open_quote == meaning.has_open_quote(@line, @convention)
   claim @held == meaning.reading(@line.bytes[..@cursor], @convention).held
+  claim @held_in_prefix <= @held <= @cursor
+  claim every at in @cursor - @held..@cursor { @line[at] == '\\' }
   claim @here.prefix.bytes
     == meaning.reading(@line.bytes[..@cursor], @convention).word
       + repeated_byte('\\', @held_in_prefix)

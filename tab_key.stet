@@ -147,24 +147,55 @@ spec fn is_tabs_edit(change: Edit, site: Site, found: Found) -> Bool {
   }
 }
 
+// Whether the cursor's word in the new line is the old prefix and what was found. A done word is
+// whole, and has its quote closed.
+spec fn has_grown(now: Completion, site: Site, found: Found) -> Bool {
+  if now.cursor > now.line.size { return false }
+
+  word = site.here.prefix.bytes + found.addition.bytes
+  front = now.line.bytes[..now.cursor]
+  if not found.is_done() {
+    return editor.prefix_at(now.line, now.cursor, site.convention) == word
+  }
+
+  meaning.words(front, site.convention).get(site.here.index) == word
+    and meaning.words(now.line, site.convention).get(site.here.index) == word
+    and meaning.is_finished(reading(front, site.convention), site.convention)
+}
+
+// Where Tab edits, the word grows. Anywhere else, or with nothing to add, nothing changes.
+spec fn is_tabs_result(now: Completion, site: Site, found: Found) -> Bool {
+  is_place = is_place_to_edit(site.here, site.line, site.cursor, site.convention)
+  (if is_place { has_grown(now, site, found) })
+    and if not is_place or not found.is_done() and found.addition.is_empty() {
+      now.line == site.line and now.cursor == site.cursor
+    }
+}
+
+// Where Tab doesn't edit, choosing writes the kept text and the match as the cursor's word.
+spec fn is_choice(now: Completion, site: Site, found: Found, chosen: Candidate) -> Bool {
+  if found.matches.is_empty()
+      or is_place_to_edit(site.here, site.line, site.cursor, site.convention) {
+    return is_tabs_result(now, site, found)
+  }
+
+  now.cursor <= now.line.size
+    and meaning.words(now.line.bytes[..now.cursor], site.convention).get(site.here.index)
+      == found.kept.bytes + chosen.word.bytes
+}
+
 pub fn press(site: Site, candidates: [Candidate], ignore_case: Bool) -> Tab {
+  spec wanted = matching.find(site.here.prefix, candidates, ignore_case)
+  claim result.matches == wanted.matches and result.kept == wanted.kept
+  claim is_tabs_result(result.completion, site, wanted)
+
   found = matching.find(site.here.prefix, candidates, ignore_case)
   completion = tab_edit(site, found).apply(site.line)
   Tab { matches: found.matches, completion, kept: found.kept }
 }
 
 pub fn choose(site: Site, chosen: Candidate, ignore_case: Bool) -> Completion {
-  spec here = site.here
-  spec alone = matching.find(here.prefix, [chosen], ignore_case)
-  spec words = meaning.words(result.line.bytes[..result.cursor], site.convention)
-  spec extended = here.prefix.bytes + alone.addition.bytes
-  claim if not is_place_to_edit(here, site.line, site.cursor, site.convention) {
-    alone.matches.is_empty() or words.get(here.index) == alone.kept.bytes + chosen.word.bytes
-  } else if alone.is_done() {
-    words.get(here.index) == extended
-  } else {
-    editor.prefix_at(result.line, result.cursor, site.convention) == extended
-  }
+  claim is_choice(result, site, matching.find(site.here.prefix, [chosen], ignore_case), chosen)
 
   found = matching.find(site.here.prefix, [chosen], ignore_case)
   if found.matches.is_empty() or can_edit(site) {
@@ -242,6 +273,7 @@ fn add_in_quote(site: Site, mark: Mark, found: Found) -> Edit {
   leaves_quote = found.is_done() or is_doubled
   quoted = writer.quote_with(text, site.convention, mark, is_closed: leaves_quote)
   end = if leaves_quote { site.past_closing_mark() } else { site.cursor }
+  prove text.bytes == repeated_byte('\\', site.held_in_prefix) + found.addition.bytes
   proof quote_goes_on(site, mark, text, quoted, leaves_quote)
   Edit { replaced: Span { start: site.cursor - site.held, end }, written: quoted[1..] }
 }
