@@ -6,7 +6,7 @@ import ./conventions { Convention, Mark }
 import ./edits { Completion, Edit }
 import ./meaning
 import ./positions
-import ./reader { OpenQuote, Partial, Span, Word }
+import ./reader { OpenQuote, Partial, Pause, Span, Word }
 import ./writer
 
 // The cursor was outside the line, or inside a character.
@@ -109,37 +109,34 @@ pub fn survey(line: Str, cursor: Int, convention: Convention) -> Site fails BadC
   }
 
   front = line.slice(0, cursor) else fail BadCursor { at: cursor }
+  Pause { word: begun, quote, held } = reader.pause_after(front, convention)
+  held_in_prefix = backslashes_in_prefix(held, line.get(cursor), convention)
+  var prefix = begun
+  if held_in_prefix > 0 { prefix.add(front[cursor - held_in_prefix..]) }
+
   whole = reader.read(line, convention)
+  (index, word) = word_at(whole.words, cursor)
+  here = Location { index, word, prefix, quote }
+  proof passed_words_come_first(whole.words, cursor)
   proof index_is_typed(whole.words, line, cursor, convention)
-  var here = location_in(whole, reader.read(front, convention), cursor)
-  held = held_backslashes(front, here.quote, convention)
-  var held_in_prefix = if convention is :windows { held } else { 0 }
-
-  // An odd run is left whole, since its mark was probably meant to close a quote, as in "C:\|".
-  if convention is :windows and line.get(cursor) == '"' and held % 2 == 0 {
-    held_in_prefix = held / 2
-    here.prefix.truncate(here.prefix.size - held / 2)
-  }
-
   proof located(here, line, cursor, whole, convention)
   has_open_quote = whole.incomplete is some(:quote(_))
   Site { line, cursor, convention, here, has_open_quote, held, held_in_prefix }
 }
 
-// `front` is the text before the cursor, and `quote` is the one that it leaves open.
-fn held_backslashes(front: Str, quote: OpenQuote?, convention: Convention) -> Size {
-  spec at_cursor = meaning.reading(front, convention)
-  proved require (quote?.mark == :single) == (at_cursor.place == :quoted(:single))
-  claim result == at_cursor.held
+// How many backslashes the held ones come to in the prefix, if `next` follows them. Half a POSIX
+// escape is left out. An odd Windows run is left whole, since its mark was probably meant to close
+// a quote, as in "C:\|".
+fn backslashes_in_prefix(held: Size, next: u8?, convention: Convention) -> Size {
+  if convention is not :windows { return 0 }
+  if next == '"' and held % 2 == 0 { held / 2 } else { held }
+}
 
-  run = front.size - front.trim_end_chars(`\`).size
-  proof windows_holds_the_whole_run(front)
-  proof posix_holds_an_odd_run(front, run)
-  match convention {
-    :posix => if quote?.mark == :single { 0 } else { run % 2 }
-    :windows => run
-    :doubled => 0
-  }
+// The number of words that end before the cursor, and the word that touches it.
+fn word_at(words: [Word], cursor: Int) -> (Size, Word?) {
+  index = words.count(word => word.span.end < cursor)
+  if words.get(index) is some(word) and word.span.start <= cursor { return (index, word) }
+  (index, none)
 }
 
 // The cursor, or the far side of its quote's mark if that's right at it. Such a mark was meant to
@@ -268,26 +265,4 @@ fn typed_mark(site: Site) -> Mark? {
   if site.here.quote is some(open) { return open.mark }
   word = try site.here.word
   conventions.opened_by(site.convention, site.line[word.span.start])
-}
-
-// `whole` is the line, and `before` is the part of it that's before the cursor.
-fn location_in(whole: Partial, before: Partial, cursor: Int) -> Location {
-  proved require are_in_order(whole.words)
-  claim finds_word(result, whole.words, cursor)
-  claim result.index == whole.words.count(word => word.span.end < cursor)
-  claim result.prefix == (before.words.get(result.index)?.text else "")
-  claim result.quote == if before.incomplete is some(:quote(open)) { some(open) } else { none }
-
-  index = whole.words.count(word => word.span.end < cursor)
-  proof passed_words_come_first(whole.words, cursor)
-  Location {
-    index,
-    word: if whole.words.get(index) is some(word) and word.span.start <= cursor {
-      word
-    } else {
-      none
-    },
-    prefix: before.words.get(index)?.text else "",
-    quote: if before.incomplete is some(:quote(open)) { open } else { none },
-  }
 }

@@ -18,8 +18,8 @@ pub data Edit {
   replaced: Span,
   // What goes in its place. The new cursor is just after this.
   written: Text,
-  // Whether a space goes after the new cursor, to keep two words apart.
-  has_gap: Bool = false,
+  // What goes after the new cursor. It's a space if two words have to be kept apart.
+  gap: Text = "",
 }
 
 pub fn empty_at(cursor: Size) -> Edit {
@@ -32,13 +32,13 @@ pub fn ending_word(line: Str, replaced: Span, take written: Text, convention: Co
   claim result.replaced == replaced and result.written == written
   claim result.keeps_words_apart(line, convention)
 
-  has_gap = line.get(replaced.end) is some(byte) and not conventions.is_blank(convention, byte)
+  would_touch = line.get(replaced.end) is some(byte) and not conventions.is_blank(convention, byte)
   proof gap_separates(
     line.bytes[..replaced.start] + written.bytes,
     line.bytes[replaced.end..],
     convention,
   )
-  Edit { replaced, written, has_gap }
+  Edit { replaced, written, gap: if would_touch { " " } else { "" } }
 }
 
 // Whether this edit would leave the line and the cursor as they are.
@@ -46,26 +46,25 @@ pub fn Edit.is_idle(self, line: Str, cursor: Size) -> Bool {
   proved require @fits(line)
   claim result == (@new_line(line) == line.bytes and @front(line).size == cursor)
 
-  @replaced.start + @written.size == cursor and line[@replaced.start..@replaced.end] == @inserted()
+  @replaced.start + @written.size == cursor
+    and line[@replaced.start..@replaced.end].strip_prefix(@written) == @gap
 }
 
-pub fn Edit.apply(self, line: Str) -> Completion {
+pub fn Edit.apply(take self, line: Str) -> Completion {
   proved require @fits(line)
   claim result.line.bytes == @new_line(line) and result.cursor == @front(line).size
   claim result.line.bytes[..result.cursor] == @front(line)
   claim result.replaced == @replaced and is_edit_of(result, line)
 
-  inserted = @inserted()
+  cursor = @replaced.start + @written.size
+  var inserted = take @written
+  inserted.add(@gap)
   Completion {
     line: "{line[..@replaced.start]}{inserted}{line[@replaced.end..]}",
-    cursor: @replaced.start + @written.size,
+    cursor,
     replaced: @replaced,
     inserted,
   }
-}
-
-fn Edit.inserted(self) -> Text {
-  if @has_gap { "{@written} " } else { @written }
 }
 
 // The new line is the old one with that edit, and the cursor is in what was inserted.
@@ -92,7 +91,7 @@ pub spec fn Edit.front(self, line: [u8]) -> [u8] {
 pub spec fn Edit.new_line(self, line: [u8]) -> [u8] {
   require @replaced.start <= @replaced.end <= line.size
 
-  @front(line) + if @has_gap { [' '] + line[@replaced.end..] } else { line[@replaced.end..] }
+  @front(line) + @gap.bytes + line[@replaced.end..]
 }
 
 // If the new line is finished at its cursor, then the rest is read as it would be on its own.

@@ -55,6 +55,15 @@ pub Incomplete is Shown {
 // The words of a line that may not be finished. If it isn't, the last word is the unfinished one.
 pub data Partial { words: List<Word>, incomplete: Incomplete? }
 
+// What's known partway through a line, before the rest has been seen.
+pub data Pause {
+  // The word so far, without the held backslashes.
+  word: Text,
+  quote: OpenQuote?,
+  // The backslashes that came last, whose meaning isn't known yet.
+  held: Size,
+}
+
 type Reader {
   line: Str,
   convention: Convention,
@@ -82,6 +91,33 @@ pub fn read(line: Str, convention: Convention) -> Partial {
     open.at == positions.layout(line, convention).opened_at
   }
 
+  read_bytes(line, convention).finish()
+}
+
+// Reads the start of a line, and decides nothing that the rest could change.
+pub fn pause_after(front: Str, convention: Convention) -> Pause {
+  spec end = meaning.reading(front, convention)
+  claim result.word.bytes == end.word and result.held == end.held and result.held <= front.size
+  claim every at in front.size - result.held..front.size { front[at] == '\\' }
+  claim match result.quote {
+    some(open) => {
+      end.place == :quoted(open.mark) and open.at == positions.layout(front, convention).opened_at
+    }
+    none => end.place is not :quoted(_)
+  }
+
+  reader = read_bytes(front, convention)
+  quote = if reader.incomplete() is some(:quote(open)) { some(open) } else { none }
+  Pause { word: (take reader.bytes).into_text() else never, quote, held: reader.held }
+}
+
+// With two callers, this loop is slower unless both it and `advance` are inline.
+inline fn read_bytes(line: Str, convention: Convention) -> Reader {
+  claim result.line == line and result.convention == convention
+  claim result.at == line.size and result.is_sound()
+  claim result.reading() == meaning.reading(line, convention)
+  claim result.layout() == positions.layout(line, convention)
+
   var reader = Reader { line, convention }
   for at in 0..line.size {
     // The reader's positions match the line, and its words match the line's meaning so far.
@@ -92,7 +128,7 @@ pub fn read(line: Str, convention: Convention) -> Partial {
     reader.advance()
   }
 
-  reader.finish()
+  reader
 }
 
 // The line has that quote's mark, or that backslash, where it's said to be.
@@ -153,7 +189,7 @@ spec fn Reader.is_sound(self) -> Bool {
     and (@held == 0 or is_utf8(@bytes) and is_utf8(@line.bytes[@at..]))
 }
 
-fn Reader.advance(edit self) {
+inline fn Reader.advance(edit self) {
   proved require @is_sound() and @at < @line.size
   claim @is_sound() and @at == old @at + 1
   claim @line == old @line and @convention == old @convention

@@ -123,25 +123,3 @@ proof fn located(here: Location, line: [u8], cursor: Int, whole: Partial, conven
     word_has_edges(line, cursor, here.index, whole.words, convention)
   }
 }
-
-// Outside single quotes, POSIX backslashes escape each other in pairs.
-proof fn posix_holds_an_odd_run(line: [u8], run: Int) {
-  spec end = meaning.reading(line, :posix)
-
-  require 0 <= run <= line.size, line.get(line.size - run - 1) != '\\'
-  require every at in line.size - run..line.size { line[at] == '\\' }
-
-  claim end.held == if end.place == :quoted(:single) { 0 } else { run % 2 }
-
-  if run > 0 { posix_holds_an_odd_run(line[..line.size - 1], run - 1) }
-}
-
-// What's held at the end of a Windows line is all of the backslashes that end it.
-proof fn windows_holds_the_whole_run(line: [u8]) {
-  spec start = line.size - meaning.reading(line, :windows).held
-
-  claim start >= 0 and line.get(start - 1) != '\\'
-  claim every at in start..line.size { line[at] == '\\' }
-
-  if line.size > 0 { windows_holds_the_whole_run(line[..line.size - 1]) }
-}
