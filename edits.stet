@@ -1,5 +1,7 @@
 // The one way to change a line. Completing and Tab each decide on an `Edit`, and then apply it.
 
+part specs/edits, proofs/edits
+
 import ./conventions { Convention }
 import ./meaning
 import ./reader { Span }
@@ -64,62 +66,5 @@ pub fn Edit.apply(take self, line: Str) -> Completion {
     cursor,
     replaced: @replaced,
     inserted,
-  }
-}
-
-// The new line is the old one with that edit, and the cursor is in what was inserted.
-pub spec fn is_edit_of(now: Completion, line: [u8]) -> Bool {
-  now.replaced.start <= now.replaced.end <= line.size
-    and now.line.bytes == line[..now.replaced.start] + now.inserted.bytes + line[now.replaced.end..]
-    and now.replaced.start <= now.cursor <= now.replaced.start + now.inserted.size
-}
-
-// Whether the edit replaces whole characters of this line.
-pub spec fn Edit.fits(self, line: Str) -> Bool {
-  @replaced.start <= @replaced.end <= line.size
-    and line.is_boundary(@replaced.start)
-    and line.is_boundary(@replaced.end)
-}
-
-// The new line up to its cursor.
-pub spec fn Edit.front(self, line: [u8]) -> [u8] {
-  require @replaced.start <= line.size
-
-  line[..@replaced.start] + @written.bytes
-}
-
-pub spec fn Edit.new_line(self, line: [u8]) -> [u8] {
-  require @replaced.start <= @replaced.end <= line.size
-
-  @front(line) + @gap.bytes + line[@replaced.end..]
-}
-
-// If the new line is finished at its cursor, then the rest is read as it would be on its own.
-pub spec fn Edit.keeps_words_apart(self, line: [u8], convention: Convention) -> Bool {
-  require @replaced.start <= @replaced.end <= line.size
-
-  front = @front(line)
-  if meaning.is_finished(meaning.reading(front, convention), convention) {
-    meaning.continues_with(
-      @new_line(line),
-      meaning.words(front, convention),
-      line[@replaced.end..],
-      convention,
-    )
-  }
-}
-
-// A space is enough to keep any text apart from a finished line.
-proof fn gap_separates(first: [u8], rest: [u8], convention: Convention) {
-  spec would_touch = rest.get(0) is some(byte) and not conventions.is_blank(convention, byte)
-  spec after = if would_touch { [' '] + rest } else { rest }
-
-  claim if meaning.is_finished(meaning.reading(first, convention), convention) {
-    meaning.continues_with(first + after, meaning.words(first, convention), rest, convention)
-  }
-
-  if meaning.is_finished(meaning.reading(first, convention), convention) {
-    meaning.blank_separates(first, after, convention)
-    meaning.starts_afresh([' '], rest, convention)
   }
 }

@@ -2,7 +2,7 @@
 // with this on every line. It shares nothing with conventions.stet but two types, and has to stay
 // that way, so that a slip in a table there can't change both. Nothing here is compiled.
 
-part proofs/grammar
+part specs/grammar, proofs/grammar
 
 import ./conventions { Convention, Mark }
 

@@ -1,6 +1,6 @@
 // Which candidates a prefix matches, and how much they let Tab add to it.
 
-part proofs/matching
+part specs/matching, proofs/matching
 
 // A final candidate is a whole word, like a file. A continuing one may go on, like a folder.
 pub type Kind = final | continuing
@@ -17,18 +17,6 @@ pub data Found {
 }
 
 pub fn Found.is_done(self) -> Bool { @matches.size == 1 and @matches[0].kind is :final }
-
-// What the matches have to begin with.
-pub spec fn matched_part(prefix: [u8], candidates: [Candidate], ignore_case: Bool) -> [u8] {
-  if any given in candidates { begins_with(given.word, prefix, ignore_case) } { return prefix }
-  at = prefix.find('=') else return prefix
-  prefix[at + 1..]
-}
-
-// Whether the matches are compared without regard to case. The right case wins.
-pub spec fn is_any_case(typed: [u8], candidates: [Candidate], ignore_case: Bool) -> Bool {
-  ignore_case and not any given in candidates { typed.is_prefix_of(given.word.bytes) }
-}
 
 pub fn find(prefix: Str, candidates: [Candidate], ignore_case: Bool) -> Found {
   spec part = matched_part(prefix, candidates, ignore_case)
@@ -59,40 +47,6 @@ fn find_right_case_first(typed: Str, candidates: [Candidate], ignore_case: Bool)
   } else {
     found
   }
-}
-
-// Whether `matches` has each candidate that begins with `typed`, once, in order, and nothing else.
-pub spec fn are_matches(
-  matches: [Candidate],
-  typed: [u8],
-  candidates: [Candidate],
-  any_case: Bool,
-) -> Bool {
-  all_begin_with(matches, typed, any_case)
-    and are_distinct(matches)
-    and matches.map(kept => kept.word.bytes)
-      == words_in_order(beginning_with(typed, candidates, any_case))
-    and (every kept in matches { is_merged_from(kept, candidates) })
-    and every given in candidates {
-      if begins_with(given.word, typed, any_case) { has_word(matches, given.word) }
-    }
-}
-
-// Whether `text` is the longest beginning that the matches share, in whole characters.
-pub spec fn is_shared_beginning(text: [u8], matches: [Candidate], any_case: Bool) -> Bool {
-  all_begin_with(matches, text, any_case) and every other: Str {
-    if all_begin_with(matches, other, any_case) { other.size <= text.size }
-  }
-}
-
-pub spec fn Found.is_for(self, typed: [u8], candidates: [Candidate], any_case: Bool) -> Bool {
-  are_matches(@matches, typed, candidates, any_case)
-    and if @matches.is_empty() {
-      @addition.is_empty()
-    } else {
-      is_shared_beginning(typed + @addition.bytes, @matches, any_case)
-        and @addition.bytes.is_prefix_of(@matches[0].word.bytes[typed.size..])
-    }
 }
 
 fn find_beginning(typed: Str, candidates: [Candidate], any_case: Bool) -> Found {
@@ -159,40 +113,4 @@ fn shared_size(a: [u8], b: [u8], any_case: Bool) -> Size {
   var size = 0
   while size < min(a.size, b.size) and a[size].lower_ascii() == b[size].lower_ascii() { size += 1 }
   size
-}
-
-spec fn begins_with(word: [u8], text: [u8], any_case: Bool) -> Bool {
-  if any_case { word.starts_with_no_case_ascii(text) } else { text.is_prefix_of(word) }
-}
-
-spec fn all_begin_with(matches: [Candidate], text: [u8], any_case: Bool) -> Bool {
-  every each in matches { begins_with(each.word, text, any_case) }
-}
-
-spec fn beginning_with(typed: [u8], candidates: [Candidate], any_case: Bool) -> [Candidate] {
-  candidates.filter(given => begins_with(given.word, typed, any_case))
-}
-
-// Each word once, where it was first given.
-spec fn words_in_order(candidates: [Candidate]) -> [List<u8>] {
-  last = candidates.last() else return []
-  earlier = words_in_order(candidates[..candidates.size - 1])
-  if earlier.has(last.word.bytes) { earlier } else { earlier + [last.word.bytes] }
-}
-
-spec fn has_word(candidates: [Candidate], word: [u8]) -> Bool {
-  any each in candidates { each.word.bytes == word }
-}
-
-spec fn are_distinct(matches: [Candidate]) -> Bool {
-  every i, later in matches {
-    every j in 0..i { matches[j].word != later.word }
-  }
-}
-
-// Whether the word was given, and is continuing just if it was ever given that way.
-spec fn is_merged_from(kept: Candidate, candidates: [Candidate]) -> Bool {
-  has_word(candidates, kept.word)
-    and (kept.kind is :continuing)
-      == any given in candidates { given.word == kept.word and given.kind is :continuing }
 }

@@ -1,38 +1,10 @@
 // Writes words so that a reader gets them back.
 
+part specs/writer, proofs/writer
+
 import ./conventions { Convention, Mark }
 import ./meaning { Reading, reading }
 import ./utf8_lemmas { cut_before_ascii, join_around_ascii }
-
-// Whether `written` is a finished line of just this word, with no blank after it.
-pub spec fn spells(written: [u8], word: [u8], convention: Convention) -> Bool {
-  end = reading(written, convention)
-  meaning.is_finished(end, convention)
-    and end.place is not :between_words
-    and end.words.is_empty()
-    and end.word + repeated_byte('\\', end.held) == word
-}
-
-// Whether `written` is a line of just this word, which ends inside a quote.
-pub spec fn spells_so_far(written: [u8], word: [u8], convention: Convention, mark: Mark) -> Bool {
-  end = reading(written, convention)
-  end.place == :quoted(mark)
-    and (end.held == 0 or convention is :windows)
-    and end.words.is_empty()
-    and end.word + repeated_byte('\\', end.held) == word
-}
-
-// Whether `written` is an open quote that holds `text`, and then `held` backslashes.
-spec fn is_open(written: [u8], text: [u8], held: Int, convention: Convention, mark: Mark) -> Bool {
-  reading(written, convention) == Reading { place: :quoted(mark), held, word: text, words: [] }
-}
-
-// Whether `written` adds `text` to a POSIX word outside any quote, whether or not that has begun.
-spec fn is_bare(written: [u8], text: [u8]) -> Bool {
-  end = Reading { place: :bare, held: 0, word: text, words: [] }
-  reading("''".bytes + written, :posix) == end
-    and if text.is_empty() { written.is_empty() } else { reading(written, :posix) == end }
-}
 
 // Writes a word as it is if that's safe, and otherwise in the convention's usual quotes.
 pub fn quote(word: Str, convention: Convention) -> Text {
@@ -185,22 +157,4 @@ fn add_doubled(edit out: List<u8>, word: [u8], mark: Mark) {
     if byte == mark.byte { out.push(byte) }
     out.push(byte)
   }
-}
-
-proof fn bare_word_spells_itself(word: [u8], convention: Convention) {
-  require word.size <= 1 << 48, can_be_bare(word, convention)
-  claim spells(word, word, convention) and reading(word, convention).place is :bare
-
-  if word.size > 1 { bare_word_spells_itself(word[..word.size - 1], convention) }
-}
-
-proof fn backslashes_are_held(written: [u8], count: Int) {
-  spec before = reading(written, :windows)
-
-  require count >= 0, before.place is :quoted(_)
-
-  claim reading(written + repeated_byte('\\', count), :windows)
-    == Reading { ..before, held: before.held + count }
-
-  if count > 0 { backslashes_are_held(written, count - 1) }
 }

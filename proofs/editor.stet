@@ -2,10 +2,6 @@
 
 part of editor
 
-spec fn are_in_order(words: [Word]) -> Bool {
-  reader.are_apart(words) and every word in words { word.span.start < word.span.end }
-}
-
 proof fn passed_words_come_first(words: [Word], cursor: Int) {
   spec passed = words.count(word => word.span.end < cursor)
 
@@ -83,30 +79,6 @@ proof fn gap_has_edges(line: [u8], cursor: Int, words: [Word], convention: Conve
   at = cursor - typed.held
   meaning.starts_afresh(line[..at], line[at..], convention)
   prove line[..at] + line[at..] == line
-}
-
-// What `locate` finds, in words that don't call the reader.
-pub spec fn is_location(here: Location, line: [u8], cursor: Int, convention: Convention) -> Bool {
-  if not finds_typed(here, line, cursor, convention) { return false }
-
-  typed = meaning.reading(line[..cursor], convention)
-  spans = positions.spans_of(line, convention)
-  match here.word {
-    some(word) => {
-      spans.get(here.index) == (Int(word.span.start), Int(word.span.end))
-        and meaning.words(line, convention).get(here.index) == word.text.bytes
-        and word.span.start <= cursor <= word.span.end
-        and meaning.ends_between_words(line[..word.span.start], typed.words, convention)
-        and splits_at(line, word.span.end, here.index + 1, convention)
-    }
-    none => {
-      (every span in spans { span.1 < cursor or cursor < span.0 })
-        and typed.place is :between_words
-        and typed.held <= cursor
-        and meaning.ends_between_words(line[..cursor - typed.held], typed.words, convention)
-        and splits_at(line, cursor - typed.held, here.index, convention)
-    }
-  }
 }
 
 proof fn located(here: Location, line: [u8], cursor: Int, whole: Partial, convention: Convention) {
