@@ -48,12 +48,7 @@ pub type Site {
   claim is_cursor(@line, @cursor) and is_location(@here, @line, @cursor, @convention)
   claim if @here.word is some(word) { reader.is_copied_from(word, @line) }
   claim @has_open_quote == meaning.has_open_quote(@line, @convention)
-  claim @held == meaning.reading(@line.bytes[..@cursor], @convention).held
-  claim @held_in_prefix <= @held <= @cursor
-  claim every at in @cursor - @held..@cursor { @line[at] == '\\' }
-  claim @here.prefix.bytes
-    == meaning.reading(@line.bytes[..@cursor], @convention).word
-      + repeated_byte('\\', @held_in_prefix)
+  claim counts_held(@held, @held_in_prefix, @here.prefix, @line.bytes[..@cursor], @convention)
 
 pub fn survey(line: Str, cursor: Int, convention: Convention) -> Site fails BadCursor {
   claim succeeds == is_cursor(line, cursor)
@@ -74,7 +69,7 @@ pub fn survey(line: Str, cursor: Int, convention: Convention) -> Site fails BadC
   here = Location { index, word, prefix, quote }
   proof passed_words_come_first(whole.words, cursor)
   proof index_is_typed(whole.words, line, cursor, convention)
-  proof located(here, line, cursor, whole, convention)
+  proof readers_words_give_the_location(here, line, cursor, whole, convention)
   has_open_quote = whole.incomplete is some(:quote(_))
   Site { line, cursor, convention, here, has_open_quote, held, held_in_prefix }
 }
@@ -126,12 +121,7 @@ pub fn replace_word(site: Site, word: Str) -> Edit {
 // to run on into the next ones, as in `cp "my fi| "other file"`, and those mustn't be deleted.
 fn replaced_end(site: Site, word: Word) -> Size {
   proved require site.here.word == word
-  claim result
-    == if keeps_rest(site.line, site.cursor, word, site.convention) {
-      past_mark(site.line, site.cursor, site.here.quote)
-    } else {
-      word.span.end
-    }
+  claim result == end_to_replace(site, word)
 
   if not site.has_open_quote { return word.span.end }
 

@@ -34,19 +34,15 @@ pub fn ending_word(line: Str, replaced: Span, take written: Text, convention: Co
   claim result.replaced == replaced and result.written == written
   claim result.keeps_words_apart(line, convention)
 
+  proof gap_separates(line, replaced, written, convention)
   would_touch = line.get(replaced.end) is some(byte) and not conventions.is_blank(convention, byte)
-  proof gap_separates(
-    line.bytes[..replaced.start] + written.bytes,
-    line.bytes[replaced.end..],
-    convention,
-  )
   Edit { replaced, written, gap: if would_touch { " " } else { "" } }
 }
 
 // Whether this edit would leave the line and the cursor as they are.
 pub fn Edit.is_idle(self, line: Str, cursor: Size) -> Bool {
   proved require @fits(line)
-  claim result == (@new_line(line) == line.bytes and @front(line).size == cursor)
+  claim result == @changes_nothing(line, cursor)
 
   @replaced.start + @written.size == cursor
     and line[@replaced.start..@replaced.end].strip_prefix(@written) == @gap

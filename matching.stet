@@ -19,13 +19,7 @@ pub data Found {
 pub fn Found.is_done(self) -> Bool { @matches.size == 1 and @matches[0].kind is :final }
 
 pub fn find(prefix: Str, candidates: [Candidate], ignore_case: Bool) -> Found {
-  spec part = matched_part(prefix, candidates, ignore_case)
-  claim result.is_for(part, candidates, is_any_case(part, candidates, ignore_case))
-  claim if result.matches.is_empty() {
-    result.kept.is_empty()
-  } else {
-    result.kept.bytes + part == prefix.bytes
-  }
+  claim result.is_for_prefix(prefix, candidates, ignore_case)
 
   var found = find_right_case_first(prefix, candidates, ignore_case)
   if found.matches.is_empty() and prefix.find('=') is some(at) {

@@ -43,12 +43,9 @@ pub fn choose(site: Site, chosen: Candidate, ignore_case: Bool) -> Completion {
   }
 }
 
+// Adds what was found to the word, and ends the line with a space after a done one.
 fn tab_edit(site: Site, found: Found) -> Edit {
-  claim result.fits(site.line) and is_tabs_edit(result, site, found)
-  claim if result.new_line(site.line) == site.line.bytes
-      and result.front(site.line).size == site.cursor {
-    result == edits.empty_at(site.cursor)
-  }
+  claim is_tabs_edit(result, site, found)
 
   has_work = found.is_done() or not found.addition.is_empty()
   if not (has_work and can_edit(site)) { return edits.empty_at(site.cursor) }
@@ -60,29 +57,14 @@ fn tab_edit(site: Site, found: Found) -> Edit {
   if change.is_idle(site.line, site.cursor) { edits.empty_at(site.cursor) } else { change }
 }
 
-fn extend_word(site: Site, found: Found) -> Edit {
-  proved require is_edge(site.here, site.line, site.cursor, site.convention)
-  proved require found.is_done() or not found.addition.is_empty()
-  claim extends_word(result, site, found)
-
-  if site.here.quote is some(open) {
-    add_in_quote(site, open.mark, found)
-  } else if site.convention is :posix {
-    add_escaped(site, found)
-  } else {
-    editor.replace_word(site, site.here.prefix + found.addition)
-  }
-}
-
 // Tab edits between words and at the end of one, which includes just inside its closing mark.
 fn can_edit(site: Site) -> Bool {
-  claim if result { is_edge(site.here, site.line, site.cursor, site.convention) }
-  claim result == is_place_to_edit(site.here, site.line, site.cursor, site.convention)
+  claim result == edits_at(site)
+  claim if result { has_room_to_grow(site) } by { places_to_edit_have_room(site) }
 
   // Half an escape would take the first character that was added.
   if site.convention is :posix and site.held > 0 { return false }
 
-  proof edges(site.here, site.line, site.cursor, site.convention)
   word = site.here.word else return true
 
   // A shell would take what was added as more of a pattern, a command or an expansion.
@@ -97,9 +79,23 @@ fn can_edit(site: Site) -> Bool {
   is_at_blank and site.here.quote is not none and site.has_open_quote
 }
 
+// Outside a quote, only :posix can escape a blank, so the others write the word afresh.
+fn extend_word(site: Site, found: Found) -> Edit {
+  proved require has_room_to_grow(site) and (found.is_done() or not found.addition.is_empty())
+  claim extends_word(result, site, found)
+
+  if site.here.quote is some(open) {
+    add_in_quote(site, open.mark, found)
+  } else if site.convention is :posix {
+    add_escaped(site, found)
+  } else {
+    editor.replace_word(site, site.here.prefix + found.addition)
+  }
+}
+
+// Adds to a word inside its quote, which is closed if the word is done.
 fn add_in_quote(site: Site, mark: Mark, found: Found) -> Edit {
-  proved require is_edge(site.here, site.line, site.cursor, site.convention)
-  proved require site.here.quote?.mark == mark
+  proved require has_room_to_grow(site) and site.here.quote?.mark == mark
   claim extends_word(result, site, found)
 
   // What Windows backslashes mean depends on what follows them, so the prefix's are written again.
@@ -111,15 +107,13 @@ fn add_in_quote(site: Site, mark: Mark, found: Found) -> Edit {
   leaves_quote = found.is_done() or is_doubled
   quoted = writer.quote_with(text, site.convention, mark, is_closed: leaves_quote)
   end = if leaves_quote { site.past_closing_mark() } else { site.cursor }
-  prove text.bytes == repeated_byte('\\', site.held_in_prefix) + found.addition.bytes
   proof quote_goes_on(site, mark, text, quoted, leaves_quote)
   Edit { replaced: Span { start: site.cursor - site.held, end }, written: quoted[1..] }
 }
 
 // Adds to a POSIX word outside any quote, or begins one.
 fn add_escaped(site: Site, found: Found) -> Edit {
-  proved require is_edge(site.here, site.line, site.cursor, :posix)
-  proved require site.convention is :posix and site.here.quote is none
+  proved require has_room_to_grow(site) and site.convention is :posix and site.here.quote is none
   claim extends_word(result, site, found)
 
   is_empty_word = site.here.word is none and found.addition.is_empty()
@@ -129,8 +123,7 @@ fn add_escaped(site: Site, found: Found) -> Edit {
     writer.escape_after(site.here.prefix, found.addition)
   }
 
-  spec lead = if site.here.word is none { [] } else { "''".bytes }
-  proof meaning.word_goes_on(site.line.bytes[..site.cursor], lead, written, :posix)
+  proof bare_word_goes_on(site, written)
 
   // A backslash and a line feed would join a new word to the next line's.
   edits.ending_word(site.line, Span { start: site.cursor, end: site.cursor }, written, :posix)

@@ -81,7 +81,14 @@ proof fn gap_has_edges(line: [u8], cursor: Int, words: [Word], convention: Conve
   prove line[..at] + line[at..] == line
 }
 
-proof fn located(here: Location, line: [u8], cursor: Int, whole: Partial, convention: Convention) {
+// A location that's right for the words that the reader found is right for the line's meaning.
+proof fn readers_words_give_the_location(
+  here: Location,
+  line: [u8],
+  cursor: Int,
+  whole: Partial,
+  convention: Convention,
+) {
   require finds_typed(here, line, cursor, convention)
   require finds_word(here, whole.words, cursor)
   require reader.is_ending(whole, meaning.reading(line, convention), convention)

@@ -3,7 +3,11 @@
 part of edits
 
 // A space is enough to keep any text apart from a finished line.
-proof fn gap_separates(first: [u8], rest: [u8], convention: Convention) {
+proof fn gap_separates(line: [u8], replaced: Span, written: [u8], convention: Convention) {
+  require replaced.start <= replaced.end <= line.size
+
+  spec first = line[..replaced.start] + written
+  spec rest = line[replaced.end..]
   spec would_touch = rest.get(0) is some(byte) and not conventions.is_blank(convention, byte)
   spec after = if would_touch { [' '] + rest } else { rest }
 

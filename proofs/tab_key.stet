@@ -10,7 +10,7 @@ proof fn quote_goes_on(site: Site, mark: Mark, text: [u8], quoted: [u8], is_clos
   spec typed = reading(line[..site.cursor], convention)
   spec end = editor.past_mark(line, site.cursor, site.here.quote)
 
-  require is_edge(site.here, line, site.cursor, convention) and site.here.quote?.mark == mark
+  require has_room_to_grow(site) and site.here.quote?.mark == mark
   require quoted.get(0) == mark.byte
   require if is_closed {
     writer.spells(quoted, text, convention)
@@ -26,6 +26,9 @@ proof fn quote_goes_on(site: Site, mark: Mark, text: [u8], quoted: [u8], is_clos
     == meaning.Reading { ..alone, word: typed.word + alone.word, words: typed.words }
 
   claim meaning.words(front, convention) == words
+  claim line[site.cursor - site.held_in_prefix..site.cursor]
+    == repeated_byte('\\', site.held_in_prefix)
+
   claim if is_closed {
     meaning.continues_with(front + line[end..], words, line[end..], convention)
   }
@@ -44,6 +47,23 @@ proof fn quote_goes_on(site: Site, mark: Mark, text: [u8], quoted: [u8], is_clos
     meaning.blank_separates(front + [mark.byte], line[end..], convention)
     prove front + line[site.cursor..] == front + [mark.byte] + line[end..]
   }
+}
+
+// Outside a quote, `written` adds to the cursor's word, or begins one, just what it would spell
+// after an empty quote, or alone.
+proof fn bare_word_goes_on(site: Site, written: [u8]) {
+  spec front = site.line.bytes[..site.cursor]
+  spec typed = reading(front, :posix)
+  spec lead = if site.here.word is none { [] } else { "''".bytes }
+  spec alone = reading(lead + written, :posix)
+
+  require has_room_to_grow(site) and site.convention is :posix and site.here.quote is none
+  require alone.words.is_empty()
+
+  claim reading(front + written, :posix)
+    == meaning.Reading { ..alone, word: typed.word + alone.word, words: typed.words }
+
+  meaning.word_goes_on(front, lead, written, :posix)
 }
 
 // Backslashes that are held in a quote have changed nothing else yet.
@@ -75,26 +95,17 @@ proof fn word_ends_plainly(line: [u8], index: Int, convention: Convention) {
   }
 }
 
-// The three kinds of place where Tab edits.
-proof fn edges(here: Location, line: [u8], cursor: Int, convention: Convention) {
-  require editor.is_location(here, line, cursor, convention)
+// A word has room to grow at each place where Tab edits.
+proof fn places_to_edit_have_room(site: Site) {
+  require edits_at(site)
+  claim has_room_to_grow(site)
 
-  spec typed = reading(line[..cursor], convention)
-  spec end = editor.past_mark(line, cursor, here.quote)
-
-  require typed.held == 0 or convention is :windows
-
-  claim if here.word is none { is_edge(here, line, cursor, convention) }
-  claim if here.word is some(word) and word.span.end == end {
-    is_edge(here, line, cursor, convention)
-  }
-
-  claim if here.quote is not none
-      and meaning.has_open_quote(line, convention)
-      and is_blank_or_end(line, end, convention) {
-    is_edge(here, line, cursor, convention)
-  }
-
+  line = site.line.bytes
+  cursor = site.cursor
+  here = site.here
+  convention = site.convention
+  typed = reading(line[..cursor], convention)
+  end = editor.past_mark(line, cursor, here.quote)
   positions.later_text_only_adds(line, cursor, convention)
   if here.word is some(word) {
     word_ends_plainly(line, here.index, convention)

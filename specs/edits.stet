@@ -29,6 +29,12 @@ pub spec fn Edit.new_line(self, line: [u8]) -> [u8] {
   @front(line) + @gap.bytes + line[@replaced.end..]
 }
 
+pub spec fn Edit.changes_nothing(self, line: [u8], cursor: Int) -> Bool {
+  require @replaced.start <= @replaced.end <= line.size
+
+  @new_line(line) == line and @front(line).size == cursor
+}
+
 // If the new line is finished at its cursor, then the rest is read as it would be on its own.
 pub spec fn Edit.keeps_words_apart(self, line: [u8], convention: Convention) -> Bool {
   require @replaced.start <= @replaced.end <= line.size

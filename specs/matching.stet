@@ -2,6 +2,18 @@
 
 part of matching
 
+// Whether these are the prefix's matches, with what they share and the text that's kept.
+pub spec fn Found.is_for_prefix(
+  self,
+  prefix: [u8],
+  candidates: [Candidate],
+  ignore_case: Bool,
+) -> Bool {
+  part = matched_part(prefix, candidates, ignore_case)
+  @is_for(part, candidates, is_any_case(part, candidates, ignore_case))
+    and if @matches.is_empty() { @kept.is_empty() } else { @kept.bytes + part == prefix }
+}
+
 // What the matches have to begin with.
 pub spec fn matched_part(prefix: [u8], candidates: [Candidate], ignore_case: Bool) -> [u8] {
   if any given in candidates { begins_with(given.word, prefix, ignore_case) } { return prefix }
