@@ -68,7 +68,7 @@ pub fn survey(line: Str, cursor: Int, convention: Convention) -> Site fails BadC
   (index, word) = word_at(whole.words, cursor)
   here = Location { index, word, prefix, quote }
   proof passed_words_come_first(whole.words, cursor)
-  proof index_is_typed(whole.words, line, cursor, convention)
+  proof index_counts_ended_words(whole.words, line, cursor, convention)
   proof readers_words_give_the_location(here, line, cursor, whole, convention)
   has_open_quote = whole.incomplete is some(:quote(_))
   Site { line, cursor, convention, here, has_open_quote, held, held_in_prefix }
@@ -108,7 +108,7 @@ pub fn replace_word(site: Site, word: Str) -> Edit {
     Span { start: at, end: at }
   }
 
-  quoted = match typed_mark(site) {
+  quoted = match users_mark(site) {
     some(mark) => writer.quote_with(word, site.convention, mark)
     none => writer.quote(word, site.convention)
   }
@@ -133,7 +133,7 @@ fn replaced_end(site: Site, word: Word) -> Size {
 }
 
 // The kind of quote that the user chose: the one that the cursor is in, or that begins the word.
-fn typed_mark(site: Site) -> Mark? {
+fn users_mark(site: Site) -> Mark? {
   if site.here.quote is some(open) { return open.mark }
   word = try site.here.word
   conventions.opened_by(site.convention, site.line[word.span.start])

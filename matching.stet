@@ -32,37 +32,38 @@ pub fn find(prefix: Str, candidates: [Candidate], ignore_case: Bool) -> Found {
 
 // Matches in the right case are also extended byte for byte. If `R` became `README` though `Readme`
 // matched too, a second Tab would find only the first, and so Tab would have chosen.
-fn find_right_case_first(typed: Str, candidates: [Candidate], ignore_case: Bool) -> Found {
-  claim result.is_for(typed, candidates, is_any_case(typed, candidates, ignore_case))
+fn find_right_case_first(part: Str, candidates: [Candidate], ignore_case: Bool) -> Found {
+  claim result.is_for(part, candidates, is_any_case(part, candidates, ignore_case))
 
-  found = find_beginning(typed, candidates, any_case: false)
+  found = find_beginning(part, candidates, any_case: false)
   if ignore_case and found.matches.is_empty() {
-    find_beginning(typed, candidates, any_case: true)
+    find_beginning(part, candidates, any_case: true)
   } else {
     found
   }
 }
 
-fn find_beginning(typed: Str, candidates: [Candidate], any_case: Bool) -> Found {
-  claim result.is_for(typed, candidates, any_case)
+fn find_beginning(part: Str, candidates: [Candidate], any_case: Bool) -> Found {
+  claim result.is_for(part, candidates, any_case)
 
-  matches = without_repeats(candidates.filter(given => starts_with(given.word, typed, any_case)))
+  matches = without_repeats(candidates.filter(given => starts_with(given.word, part, any_case)))
   if matches.is_empty() { return Found { matches, addition: "" } }
 
   shared = shared_beginning(matches, any_case)
-  prove all_begin_with(matches, typed, any_case)
-  prove begins_with(shared, typed, any_case)
-  Found { matches, addition: shared[typed.size..] }
+  prove all_begin_with(matches, part, any_case)
+  prove begins_with(shared, part, any_case)
+  Found { matches, addition: shared[part.size..] }
 }
 
-fn starts_with(word: Str, typed: Str, any_case: Bool) -> Bool {
-  if any_case { word.bytes.starts_with_no_case_ascii(typed) } else { word.starts_with(typed) }
+fn starts_with(word: Str, part: Str, any_case: Bool) -> Bool {
+  if any_case { word.bytes.starts_with_no_case_ascii(part) } else { word.starts_with(part) }
 }
 
 // Each word stays where it was first given, and is continuing if it ever is.
 fn without_repeats(candidates: [Candidate]) -> List<Candidate> {
-  claim are_distinct(result) and result.map(kept => kept.word.bytes) == words_in_order(candidates)
-  claim every kept in result { is_merged_from(kept, candidates) }
+  claim are_distinct(result)
+    and result.map(offered => offered.word.bytes) == words_in_order(candidates)
+  claim every offered in result { is_merged_from(offered, candidates) }
   claim every given in candidates { has_word(result, given.word) }
 
   var kinds = Map<Text, Kind>()

@@ -98,22 +98,22 @@ pub proof fn later_text_only_adds(line: [u8], cursor: Int, convention: Conventio
   require 0 <= cursor <= line.size
   decreases line.size
 
-  spec typed = reading(line[..cursor], convention)
+  spec at_cursor = reading(line[..cursor], convention)
   spec laid = layout(line[..cursor], convention)
   spec whole = reading(line, convention)
   spec end = layout(line, convention)
-  spec index = typed.words.size
+  spec index = at_cursor.words.size
 
   claim index <= whole.words.size
-  claim whole.words[..index] == typed.words and end.spans[..index] == laid.spans
+  claim whole.words[..index] == at_cursor.words and end.spans[..index] == laid.spans
   claim if index < whole.words.size { cursor <= end.spans[index].1 }
-  claim if typed.place is not :between_words {
+  claim if at_cursor.place is not :between_words {
     if index < whole.words.size {
-      end.spans[index].0 == laid.start and typed.word.is_prefix_of(whole.words[index])
+      end.spans[index].0 == laid.start and at_cursor.word.is_prefix_of(whole.words[index])
     } else {
       whole.place is not :between_words
         and end.start == laid.start
-        and typed.word.is_prefix_of(whole.word)
+        and at_cursor.word.is_prefix_of(whole.word)
     }
   }
 

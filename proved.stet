@@ -161,10 +161,10 @@ pub proof fn nothing_is_deleted_from_a_blank_on(
   require editor.is_cursor(line, cursor), has_open_quote(parse_partial(line, convention))
   require cursor <= at < line.size, is_listed_blank(line[at], convention)
 
-  spec done = complete(line, cursor, word, convention)
+  spec now = complete(line, cursor, word, convention)
 
-  claim done.replaced.end <= at
-  claim done.line.bytes[done.cursor..].ends_with(line.bytes[at..])
+  claim now.replaced.end <= at
+  claim now.line.bytes[now.cursor..].ends_with(line.bytes[at..])
 }
 
 // Where the word's end is in doubt, the user loses no text after the cursor but a closing mark.
@@ -220,10 +220,11 @@ pub proof fn tab_keeps_what_was_typed(
   claim if locate(line, cursor, convention) returns here
       and tab(line, cursor, convention, candidates, ignore_case) returns pressed {
     spec now = pressed.completion
-    spec kept = if convention is :posix { cursor } else { here.word?.span.start else cursor }
+    spec start = if convention is :posix { cursor } else { here.word?.span.start else cursor }
     spec rest = line.bytes[cursor..]
-    line.bytes[..kept].is_prefix_of(now.line.bytes)
-      and (now.line.bytes[kept..].ends_with(rest) or now.line.bytes[kept..].ends_with(rest + [' ']))
+    line.bytes[..start].is_prefix_of(now.line.bytes)
+      and (now.line.bytes[start..].ends_with(rest)
+        or now.line.bytes[start..].ends_with(rest + [' ']))
       and here.prefix.bytes.is_prefix_of(
         meaning.words(now.line.bytes[..now.cursor], convention).get(here.index) else []
       )
@@ -298,7 +299,7 @@ pub proof fn a_second_tab_changes_nothing(
 
 // Whatever Tab added to a pattern, a command or an expansion would become part of it, and whoever
 // named the file would choose what a shell does.
-pub proof fn tab_never_adds_to_shell_syntax(
+pub proof fn tab_never_adds_to_what_a_shell_would_obey(
   line: Str,
   cursor: Int,
   candidates: [Candidate],
@@ -307,7 +308,7 @@ pub proof fn tab_never_adds_to_shell_syntax(
   claim if locate(line, cursor, :posix) returns here
       and tab(line, cursor, :posix, candidates, ignore_case) returns pressed
       and here.word is some(word)
-      and shell.has_syntax(line.bytes[word.span.start..cursor]) {
+      and shell.has_obeyed_byte(line.bytes[word.span.start..cursor]) {
     pressed.completion.line == line and pressed.completion.cursor == cursor
   }
 }
@@ -325,22 +326,22 @@ pub proof fn tab_writes_what_the_matches_share(
       and tab_key.is_place_to_edit(here, line, cursor, convention)
       and not pressed.matches.is_empty() {
     spec now = pressed.completion
-    spec typed = matching.matched_part(here.prefix, candidates, ignore_case)
-    spec any_case = matching.is_any_case(typed, candidates, ignore_case)
-    spec kept = here.prefix.bytes[..here.prefix.size - typed.size]
+    spec part = matching.matched_part(here.prefix, candidates, ignore_case)
+    spec any_case = matching.is_any_case(part, candidates, ignore_case)
+    spec kept = here.prefix.bytes[..here.prefix.size - part.size]
     spec first = pressed.matches[0].word.bytes
     if pressed.matches.size == 1 and pressed.matches[0].kind is :final {
       meaning.words(now.line, convention).get(here.index)
-          == kept + (if any_case { typed + first[typed.size..] } else { first })
+          == kept + (if any_case { part + first[part.size..] } else { first })
         and meaning.is_finished(
           meaning.reading(now.line.bytes[..now.cursor], convention),
           convention,
         )
     } else {
       spec word = editor.prefix_at(now.line, now.cursor, convention)
-      (kept + typed).is_prefix_of(word)
+      (kept + part).is_prefix_of(word)
         and matching.is_shared_beginning(word[kept.size..], pressed.matches, any_case)
-        and word[here.prefix.size..].is_prefix_of(first[typed.size..])
+        and word[here.prefix.size..].is_prefix_of(first[part.size..])
     }
   }
 
@@ -350,22 +351,22 @@ pub proof fn tab_writes_what_the_matches_share(
       and not pressed.matches.is_empty() {
     now = pressed.completion
     found = matching.find(here.prefix, candidates, ignore_case)
-    typed = matching.matched_part(here.prefix, candidates, ignore_case)
-    any_case = matching.is_any_case(typed, candidates, ignore_case)
-    kept = here.prefix.bytes[..here.prefix.size - typed.size]
+    part = matching.matched_part(here.prefix, candidates, ignore_case)
+    any_case = matching.is_any_case(part, candidates, ignore_case)
+    kept = here.prefix.bytes[..here.prefix.size - part.size]
     first = pressed.matches[0].word
-    prove here.prefix.bytes == kept + typed
-    prove matching.is_shared_beginning(typed + found.addition.bytes, pressed.matches, any_case)
+    prove here.prefix.bytes == kept + part
+    prove matching.is_shared_beginning(part + found.addition.bytes, pressed.matches, any_case)
     if found.is_done() {
-      matching.is_no_longer(first, typed + found.addition.bytes, pressed.matches, any_case)
-      prove found.addition.bytes == first.bytes[typed.size..]
-      prove any_case or typed + found.addition.bytes == first.bytes
+      matching.is_no_longer(first, part + found.addition.bytes, pressed.matches, any_case)
+      prove found.addition.bytes == first.bytes[part.size..]
+      prove any_case or part + found.addition.bytes == first.bytes
       prove meaning.words(now.line, convention).get(here.index)
         == here.prefix.bytes + found.addition.bytes
     } else {
       word = editor.prefix_at(now.line, now.cursor, convention)
       prove word == here.prefix.bytes + found.addition.bytes
-      prove word[kept.size..] == typed + found.addition.bytes
+      prove word[kept.size..] == part + found.addition.bytes
       prove word[here.prefix.size..] == found.addition.bytes
     }
   }
@@ -374,12 +375,12 @@ pub proof fn tab_writes_what_the_matches_share(
 // Whether `word` is `name`, apart from the case of what was typed and anything kept up to an =.
 // This doesn't use the rules for matching, so that a slip in them can't excuse the wrong name.
 spec fn is_name_as_typed(word: [u8], name: [u8], prefix: [u8]) -> Bool {
-  kept = word.size - name.size
-  0 <= kept <= prefix.size
-    and (kept == 0 or prefix.find('=') == kept - 1)
+  name_start = word.size - name.size
+  0 <= name_start <= prefix.size
+    and (name_start == 0 or prefix.find('=') == name_start - 1)
     and prefix.is_prefix_of(word)
-    and name.starts_with_no_case_ascii(prefix[kept..])
-    and word[prefix.size..] == name[prefix.size - kept..]
+    and name.starts_with_no_case_ascii(prefix[name_start..])
+    and word[prefix.size..] == name[prefix.size - name_start..]
 }
 
 pub proof fn a_done_word_names_its_match(
@@ -405,12 +406,12 @@ pub proof fn a_done_word_names_its_match(
       and pressed.matches is [only]
       and only.kind is :final {
     found = matching.find(here.prefix, candidates, true)
-    typed = matching.matched_part(here.prefix, candidates, true)
-    any_case = matching.is_any_case(typed, candidates, true)
+    part = matching.matched_part(here.prefix, candidates, true)
+    any_case = matching.is_any_case(part, candidates, true)
     prove pressed.matches == found.matches and found.is_done()
-    prove matching.is_shared_beginning(typed + found.addition.bytes, pressed.matches, any_case)
-    matching.is_no_longer(only.word, typed + found.addition.bytes, pressed.matches, any_case)
-    prove found.addition.bytes == only.word.bytes[typed.size..]
+    prove matching.is_shared_beginning(part + found.addition.bytes, pressed.matches, any_case)
+    matching.is_no_longer(only.word, part + found.addition.bytes, pressed.matches, any_case)
+    prove found.addition.bytes == only.word.bytes[part.size..]
     prove meaning.words(pressed.completion.line, convention).get(here.index)
       == here.prefix.bytes + found.addition.bytes
     prove is_name_as_typed(here.prefix.bytes + found.addition.bytes, only.word, here.prefix)
@@ -468,14 +469,14 @@ pub proof fn the_chosen_word_is_the_kept_text_and_the_match(
       and pressed.matches.has(chosen)
       and choose(line, cursor, convention, chosen, ignore_case) returns now {
     spec whole = pressed.kept.bytes + chosen.word.bytes
-    spec as_typed = here.prefix.bytes + whole[here.prefix.size..]
+    spec in_users_case = here.prefix.bytes + whole[here.prefix.size..]
     spec words = meaning.words(now.line.bytes[..now.cursor], convention)
     if not tab_key.is_place_to_edit(here, line, cursor, convention) {
       words.get(here.index) == whole
     } else if chosen.kind is :final {
-      words.get(here.index) == as_typed
+      words.get(here.index) == in_users_case
     } else {
-      editor.prefix_at(now.line, now.cursor, convention) == as_typed
+      editor.prefix_at(now.line, now.cursor, convention) == in_users_case
     }
   }
 

@@ -69,7 +69,7 @@ fn can_edit(site: Site) -> Bool {
 
   // A shell would take what was added as more of a pattern, a command or an expansion.
   begun = site.line.bytes[word.span.start..site.cursor]
-  if site.convention is :posix and shell.would_obey(begun) { return false }
+  if site.convention is :posix and shell.would_obey_any_byte(begun) { return false }
 
   end = site.past_closing_mark()
   if word.span.end == end { return true }

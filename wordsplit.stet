@@ -132,7 +132,9 @@ pub fn locate(line: Str, cursor: Int, convention: Convention) -> Location fails 
     editor.finds_word(result, parse_partial(line, convention).words, cursor)
   }
 
-  claim if succeeds { editor.finds_typed(result, line, cursor, convention) }
+  claim if succeeds {
+    editor.finds_prefix_and_quote(result, line, cursor, convention)
+  }
 
   editor.survey(line, cursor, convention).here
 }
@@ -186,13 +188,13 @@ pub fn tab(
   claim if succeeds { tab_key.is_empty_if_idle(result.completion, line, cursor) }
   claim if succeeds {
     spec prefix = locate(line, cursor, convention).prefix
-    spec typed = matching.matched_part(prefix, candidates, ignore_case)
-    spec any_case = matching.is_any_case(typed, candidates, ignore_case)
-    matching.are_matches(result.matches, typed, candidates, any_case)
+    spec part = matching.matched_part(prefix, candidates, ignore_case)
+    spec any_case = matching.is_any_case(part, candidates, ignore_case)
+    matching.are_matches(result.matches, part, candidates, any_case)
       and if result.matches.is_empty() {
         result.kept.is_empty()
       } else {
-        result.kept.bytes + typed == prefix.bytes
+        result.kept.bytes + part == prefix.bytes
       }
   }
 

@@ -13,7 +13,7 @@ proof fn passed_words_come_first(words: [Word], cursor: Int) {
 }
 
 // The words that end before the cursor are the ones that a blank has ended in the text before it.
-proof fn index_is_typed(words: [Word], line: [u8], cursor: Int, convention: Convention) {
+proof fn index_counts_ended_words(words: [Word], line: [u8], cursor: Int, convention: Convention) {
   spec index = meaning.reading(line[..cursor], convention).words.size
 
   require 0 <= cursor <= line.size, are_in_order(words)
@@ -60,23 +60,23 @@ proof fn gap_has_edges(line: [u8], cursor: Int, words: [Word], convention: Conve
   require 0 <= cursor <= line.size, reader.spans(words) == positions.spans_of(line, convention)
   require every word in words { word.span.end < cursor or cursor < word.span.start }
 
-  spec typed = meaning.reading(line[..cursor], convention)
+  spec at_cursor = meaning.reading(line[..cursor], convention)
 
-  claim typed.place is :between_words and typed.held <= cursor
-  claim meaning.ends_between_words(line[..cursor - typed.held], typed.words, convention)
-  claim splits_at(line, cursor - typed.held, typed.words.size, convention)
+  claim at_cursor.place is :between_words and at_cursor.held <= cursor
+  claim meaning.ends_between_words(line[..cursor - at_cursor.held], at_cursor.words, convention)
+  claim splits_at(line, cursor - at_cursor.held, at_cursor.words.size, convention)
 
   positions.later_text_only_adds(line, cursor, convention)
-  index = typed.words.size
+  index = at_cursor.words.size
   if index < words.size {
     prove positions.spans_of(line, convention)[index]
       == (Int(words[index].span.start), Int(words[index].span.end))
   }
 
-  prove typed.place is :between_words
+  prove at_cursor.place is :between_words
   positions.latest_word_starts_afresh(line[..cursor], convention)
-  prove line[..cursor][..cursor - typed.held] == line[..cursor - typed.held]
-  at = cursor - typed.held
+  prove line[..cursor][..cursor - at_cursor.held] == line[..cursor - at_cursor.held]
+  at = cursor - at_cursor.held
   meaning.starts_afresh(line[..at], line[at..], convention)
   prove line[..at] + line[at..] == line
 }
@@ -89,7 +89,7 @@ proof fn readers_words_give_the_location(
   whole: Partial,
   convention: Convention,
 ) {
-  require finds_typed(here, line, cursor, convention)
+  require finds_prefix_and_quote(here, line, cursor, convention)
   require finds_word(here, whole.words, cursor)
   require reader.is_ending(whole, meaning.reading(line, convention), convention)
   require reader.spans(whole.words) == positions.spans_of(line, convention)

@@ -20,24 +20,24 @@ pub proof fn nothing_more_is_found(
   candidates: [Candidate],
   ignore_case: Bool,
 ) {
-  spec typed = matched_part(prefix, candidates, ignore_case)
-  spec retyped = matched_part(longer, candidates, ignore_case)
-  spec any_case = is_any_case(typed, candidates, ignore_case)
+  spec part = matched_part(prefix, candidates, ignore_case)
+  spec longer_part = matched_part(longer, candidates, ignore_case)
+  spec any_case = is_any_case(part, candidates, ignore_case)
 
-  require first.is_for(typed, candidates, any_case)
-  require second.is_for(retyped, candidates, is_any_case(retyped, candidates, ignore_case))
+  require first.is_for(part, candidates, any_case)
+  require second.is_for(longer_part, candidates, is_any_case(longer_part, candidates, ignore_case))
   require longer.bytes == prefix.bytes + first.addition.bytes
 
   claim second.matches == first.matches and second.addition.is_empty()
 
   // The prefix and the longer one are cut at the same =, or neither is.
-  prove retyped == typed + first.addition.bytes
-  prove is_any_case(retyped, candidates, ignore_case) == any_case
-  same_candidates_begin(typed, retyped, candidates, any_case)
+  prove longer_part == part + first.addition.bytes
+  prove is_any_case(longer_part, candidates, ignore_case) == any_case
+  same_candidates_begin(part, longer_part, candidates, any_case)
   if not first.matches.is_empty() {
-    shared = retyped + second.addition.bytes
+    shared = longer_part + second.addition.bytes
     prove second.matches == first.matches
-    is_no_longer(shared, retyped, first.matches, any_case)
+    is_no_longer(shared, longer_part, first.matches, any_case)
   }
 }
 
@@ -50,37 +50,38 @@ pub proof fn a_match_is_found_alone(
   candidates: [Candidate],
   ignore_case: Bool,
 ) {
-  spec typed = matched_part(prefix, candidates, ignore_case)
-  spec part = matched_part(prefix, [chosen], ignore_case)
-  spec any_case = is_any_case(part, [chosen], ignore_case)
+  spec part = matched_part(prefix, candidates, ignore_case)
+  spec part_alone = matched_part(prefix, [chosen], ignore_case)
+  spec any_case = is_any_case(part_alone, [chosen], ignore_case)
 
-  require are_matches(matches, typed, candidates, is_any_case(typed, candidates, ignore_case))
-  require matches.has(chosen), alone.is_for(part, [chosen], any_case)
+  require are_matches(matches, part, candidates, is_any_case(part, candidates, ignore_case))
+  require matches.has(chosen), alone.is_for(part_alone, [chosen], any_case)
 
-  claim part == typed and alone.matches == [chosen]
-  claim typed.size <= chosen.word.size and alone.addition.bytes == chosen.word.bytes[typed.size..]
+  claim part_alone == part and alone.matches == [chosen]
+  claim part.size <= chosen.word.size and alone.addition.bytes == chosen.word.bytes[part.size..]
 
   prove has_word(candidates, chosen.word)
-  prove begins_with(chosen.word, typed, ignore_case)
-  prove part == typed
-  prove begins_with(chosen.word, typed, any_case)
-  is_no_longer(chosen.word, typed + alone.addition.bytes, alone.matches, any_case)
+  prove begins_with(chosen.word, part, ignore_case)
+  prove part_alone == part
+  prove begins_with(chosen.word, part, any_case)
+  is_no_longer(chosen.word, part + alone.addition.bytes, alone.matches, any_case)
 }
 
 proof fn same_candidates_begin(
-  typed: [u8],
-  retyped: [u8],
+  part: [u8],
+  longer_part: [u8],
   candidates: [Candidate],
   any_case: Bool,
 ) {
   require every given in candidates {
-    begins_with(given.word, typed, any_case) == begins_with(given.word, retyped, any_case)
+    begins_with(given.word, part, any_case) == begins_with(given.word, longer_part, any_case)
   }
 
-  claim beginning_with(typed, candidates, any_case) == beginning_with(retyped, candidates, any_case)
+  claim beginning_with(part, candidates, any_case)
+    == beginning_with(longer_part, candidates, any_case)
 
   if candidates.size > 0 {
-    same_candidates_begin(typed, retyped, candidates[..candidates.size - 1], any_case)
+    same_candidates_begin(part, longer_part, candidates[..candidates.size - 1], any_case)
   }
 }
 

@@ -7,7 +7,7 @@ part of tab_key
 proof fn quote_goes_on(site: Site, mark: Mark, text: [u8], quoted: [u8], is_closed: Bool) {
   spec line = site.line.bytes
   spec convention = site.convention
-  spec typed = reading(line[..site.cursor], convention)
+  spec at_cursor = reading(line[..site.cursor], convention)
   spec end = editor.past_mark(line, site.cursor, site.here.quote)
 
   require has_room_to_grow(site) and site.here.quote?.mark == mark
@@ -20,10 +20,10 @@ proof fn quote_goes_on(site: Site, mark: Mark, text: [u8], quoted: [u8], is_clos
 
   spec front = line[..site.cursor - site.held] + quoted[1..]
   spec alone = reading(quoted, convention)
-  spec words = typed.words + [typed.word + text]
+  spec words = at_cursor.words + [at_cursor.word + text]
 
   claim reading(front, convention)
-    == meaning.Reading { ..alone, word: typed.word + alone.word, words: typed.words }
+    == meaning.Reading { ..alone, word: at_cursor.word + alone.word, words: at_cursor.words }
 
   claim meaning.words(front, convention) == words
   claim line[site.cursor - site.held_in_prefix..site.cursor]
@@ -53,7 +53,7 @@ proof fn quote_goes_on(site: Site, mark: Mark, text: [u8], quoted: [u8], is_clos
 // after an empty quote, or alone.
 proof fn bare_word_goes_on(site: Site, written: [u8]) {
   spec front = site.line.bytes[..site.cursor]
-  spec typed = reading(front, :posix)
+  spec at_cursor = reading(front, :posix)
   spec lead = if site.here.word is none { [] } else { "''".bytes }
   spec alone = reading(lead + written, :posix)
 
@@ -61,7 +61,7 @@ proof fn bare_word_goes_on(site: Site, written: [u8]) {
   require alone.words.is_empty()
 
   claim reading(front + written, :posix)
-    == meaning.Reading { ..alone, word: typed.word + alone.word, words: typed.words }
+    == meaning.Reading { ..alone, word: at_cursor.word + alone.word, words: at_cursor.words }
 
   meaning.word_goes_on(front, lead, written, :posix)
 }
@@ -70,12 +70,12 @@ proof fn bare_word_goes_on(site: Site, written: [u8]) {
 proof fn before_held(line: [u8], cursor: Int, count: Int, convention: Convention) {
   require 0 <= count <= cursor <= line.size
 
-  spec typed = reading(line[..cursor], convention)
+  spec at_cursor = reading(line[..cursor], convention)
 
-  require typed.place is :quoted(_), count <= typed.held
+  require at_cursor.place is :quoted(_), count <= at_cursor.held
 
   claim reading(line[..cursor - count], convention)
-    == meaning.Reading { ..typed, held: typed.held - count }
+    == meaning.Reading { ..at_cursor, held: at_cursor.held - count }
 
   if count > 0 { before_held(line, cursor - 1, count - 1, convention) }
 }
@@ -104,7 +104,7 @@ proof fn places_to_edit_have_room(site: Site) {
   cursor = site.cursor
   here = site.here
   convention = site.convention
-  typed = reading(line[..cursor], convention)
+  at_cursor = reading(line[..cursor], convention)
   end = editor.past_mark(line, cursor, here.quote)
   positions.later_text_only_adds(line, cursor, convention)
   if here.word is some(word) {
@@ -114,7 +114,7 @@ proof fn places_to_edit_have_room(site: Site) {
       prove meaning.words(line[..end], convention).size == here.index + 1
       prove meaning.words(line[..end], convention)[here.index] == word.text.bytes
       if end > cursor { positions.one_more_byte(line, cursor, convention) }
-      prove typed.place is not :between_words
+      prove at_cursor.place is not :between_words
       if meaning.is_finished(reading(line, convention), convention) {
         prove line[..line.size] == line
         prove meaning.is_finished(reading(line[..end], convention), convention)

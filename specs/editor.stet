@@ -35,15 +35,20 @@ pub spec fn prefix_at(line: [u8], cursor: Int, convention: Convention) -> [u8] {
 }
 
 // The index, the prefix and the quote are those at the end of the text before the cursor.
-pub spec fn finds_typed(here: Location, line: [u8], cursor: Int, convention: Convention) -> Bool {
+pub spec fn finds_prefix_and_quote(
+  here: Location,
+  line: [u8],
+  cursor: Int,
+  convention: Convention,
+) -> Bool {
   if not 0 <= cursor <= line.size { return false }
 
-  typed = line[..cursor]
-  end = meaning.reading(typed, convention)
+  front = line[..cursor]
+  end = meaning.reading(front, convention)
   prefix = prefix_at(line, cursor, convention)
   here.index == end.words.size and here.prefix.bytes == prefix and match here.quote {
     some(open) => {
-      end.place == :quoted(open.mark) and open.at == positions.layout(typed, convention).opened_at
+      end.place == :quoted(open.mark) and open.at == positions.layout(front, convention).opened_at
     }
     none => end.place is not :quoted(_)
   }
@@ -52,24 +57,24 @@ pub spec fn finds_typed(here: Location, line: [u8], cursor: Int, convention: Con
 // Whether `here` is where the cursor is, by the line's meaning and without calling the reader. The
 // line can be cut at each edge of the cursor's word, or at the cursor if it's between words.
 pub spec fn is_location(here: Location, line: [u8], cursor: Int, convention: Convention) -> Bool {
-  if not finds_typed(here, line, cursor, convention) { return false }
+  if not finds_prefix_and_quote(here, line, cursor, convention) { return false }
 
-  typed = meaning.reading(line[..cursor], convention)
+  at_cursor = meaning.reading(line[..cursor], convention)
   spans = positions.spans_of(line, convention)
   match here.word {
     some(word) => {
       spans.get(here.index) == (Int(word.span.start), Int(word.span.end))
         and meaning.words(line, convention).get(here.index) == word.text.bytes
         and word.span.start <= cursor <= word.span.end
-        and meaning.ends_between_words(line[..word.span.start], typed.words, convention)
+        and meaning.ends_between_words(line[..word.span.start], at_cursor.words, convention)
         and splits_at(line, word.span.end, here.index + 1, convention)
     }
     none => {
       (every span in spans { span.1 < cursor or cursor < span.0 })
-        and typed.place is :between_words
-        and typed.held <= cursor
-        and meaning.ends_between_words(line[..cursor - typed.held], typed.words, convention)
-        and splits_at(line, cursor - typed.held, here.index, convention)
+        and at_cursor.place is :between_words
+        and at_cursor.held <= cursor
+        and meaning.ends_between_words(line[..cursor - at_cursor.held], at_cursor.words, convention)
+        and splits_at(line, cursor - at_cursor.held, here.index, convention)
     }
   }
 }
@@ -141,7 +146,7 @@ pub spec fn keeps_rest(line: Str, cursor: Int, word: Word, convention: Conventio
     })
 }
 
-// What's kept after `end` has exactly the words after the cursor's, unless that word is cut short.
+// What's left after `end` has exactly the words after the cursor's, unless that word is cut short.
 pub spec fn spares_later_words(
   end: Int,
   line: Str,

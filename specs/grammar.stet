@@ -24,7 +24,7 @@ spec fn is_in_step(scanned: Scan, line: [u8], at: Int, convention: Convention) -
   read = reading(line[..at], convention)
   laid = layout(line[..at], convention)
   next = line.get(at)
-  kept = if convention is not :windows {
+  backslashes = if convention is not :windows {
     0
   } else if next == '"' {
     read.held / 2
@@ -34,7 +34,7 @@ spec fn is_in_step(scanned: Scan, line: [u8], at: Int, convention: Convention) -
 
   scanned.words == read.words
     and scanned.spans == laid.spans
-    and scanned.word == read.word + repeated_byte('\\', kept)
+    and scanned.word == read.word + repeated_byte('\\', backslashes)
     and (scanned.start is not none) == meaning.is_in_word(read)
     and (scanned.start else at) == laid.start
     and has_same_quote(scanned, read, laid)

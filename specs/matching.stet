@@ -22,24 +22,24 @@ pub spec fn matched_part(prefix: [u8], candidates: [Candidate], ignore_case: Boo
 }
 
 // Whether the matches are compared without regard to case. The right case wins.
-pub spec fn is_any_case(typed: [u8], candidates: [Candidate], ignore_case: Bool) -> Bool {
-  ignore_case and not any given in candidates { typed.is_prefix_of(given.word.bytes) }
+pub spec fn is_any_case(part: [u8], candidates: [Candidate], ignore_case: Bool) -> Bool {
+  ignore_case and not any given in candidates { part.is_prefix_of(given.word.bytes) }
 }
 
-// Whether `matches` has each candidate that begins with `typed`, once, in order, and nothing else.
+// Whether `matches` has each candidate that begins with `part`, once, in order, and nothing else.
 pub spec fn are_matches(
   matches: [Candidate],
-  typed: [u8],
+  part: [u8],
   candidates: [Candidate],
   any_case: Bool,
 ) -> Bool {
-  all_begin_with(matches, typed, any_case)
+  all_begin_with(matches, part, any_case)
     and are_distinct(matches)
-    and matches.map(kept => kept.word.bytes)
-      == words_in_order(beginning_with(typed, candidates, any_case))
-    and (every kept in matches { is_merged_from(kept, candidates) })
+    and matches.map(offered => offered.word.bytes)
+      == words_in_order(beginning_with(part, candidates, any_case))
+    and (every offered in matches { is_merged_from(offered, candidates) })
     and every given in candidates {
-      if begins_with(given.word, typed, any_case) { has_word(matches, given.word) }
+      if begins_with(given.word, part, any_case) { has_word(matches, given.word) }
     }
 }
 
@@ -50,13 +50,13 @@ pub spec fn is_shared_beginning(text: [u8], matches: [Candidate], any_case: Bool
   }
 }
 
-pub spec fn Found.is_for(self, typed: [u8], candidates: [Candidate], any_case: Bool) -> Bool {
-  are_matches(@matches, typed, candidates, any_case)
+pub spec fn Found.is_for(self, part: [u8], candidates: [Candidate], any_case: Bool) -> Bool {
+  are_matches(@matches, part, candidates, any_case)
     and if @matches.is_empty() {
       @addition.is_empty()
     } else {
-      is_shared_beginning(typed + @addition.bytes, @matches, any_case)
-        and @addition.bytes.is_prefix_of(@matches[0].word.bytes[typed.size..])
+      is_shared_beginning(part + @addition.bytes, @matches, any_case)
+        and @addition.bytes.is_prefix_of(@matches[0].word.bytes[part.size..])
     }
 }
 
@@ -68,8 +68,8 @@ spec fn all_begin_with(matches: [Candidate], text: [u8], any_case: Bool) -> Bool
   every each in matches { begins_with(each.word, text, any_case) }
 }
 
-spec fn beginning_with(typed: [u8], candidates: [Candidate], any_case: Bool) -> [Candidate] {
-  candidates.filter(given => begins_with(given.word, typed, any_case))
+spec fn beginning_with(part: [u8], candidates: [Candidate], any_case: Bool) -> [Candidate] {
+  candidates.filter(given => begins_with(given.word, part, any_case))
 }
 
 // Each word once, where it was first given.
@@ -90,8 +90,8 @@ spec fn are_distinct(matches: [Candidate]) -> Bool {
 }
 
 // Whether the word was given, and is continuing just if it was ever given that way.
-spec fn is_merged_from(kept: Candidate, candidates: [Candidate]) -> Bool {
-  has_word(candidates, kept.word)
-    and (kept.kind is :continuing)
-      == any given in candidates { given.word == kept.word and given.kind is :continuing }
+spec fn is_merged_from(offered: Candidate, candidates: [Candidate]) -> Bool {
+  has_word(candidates, offered.word)
+    and (offered.kind is :continuing)
+      == any given in candidates { given.word == offered.word and given.kind is :continuing }
 }

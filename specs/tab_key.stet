@@ -4,8 +4,8 @@ part of tab_key
 
 // --- Where Tab edits ---
 
-// Whether the cursor is between words or at the end of one, and not after half an escape or a
-// shell's syntax. In a line with an unclosed quote, a quoted blank counts as the end too.
+// Whether the cursor is between words or at the end of one, and not after half an escape or what a
+// shell would obey. In a line with an unclosed quote, a quoted blank counts as the end too.
 pub spec fn is_place_to_edit(
   here: Location,
   line: [u8],
@@ -17,7 +17,7 @@ pub spec fn is_place_to_edit(
     and line.get(end) is some(byte)
     and conventions.is_blank(convention, byte)
   0 <= cursor <= line.size
-    and not follows_syntax(here, line, cursor, convention)
+    and not follows_obeyed_byte(here, line, cursor, convention)
     and (convention is not :posix or reading(line[..cursor], convention).held == 0)
     and if here.word is some(word) {
       word.span.end == end or is_at_quoted_blank and meaning.has_open_quote(line, convention)
@@ -29,11 +29,16 @@ spec fn edits_at(site: Site) -> Bool {
 }
 
 // Whether the cursor's word has something before the cursor that a real shell would obey.
-spec fn follows_syntax(here: Location, line: [u8], cursor: Int, convention: Convention) -> Bool {
+spec fn follows_obeyed_byte(
+  here: Location,
+  line: [u8],
+  cursor: Int,
+  convention: Convention,
+) -> Bool {
   convention is :posix
     and here.word is some(word)
     and word.span.start <= cursor <= line.size
-    and shell.has_syntax(line[word.span.start..cursor])
+    and shell.has_obeyed_byte(line[word.span.start..cursor])
 }
 
 // Whether text can be added at the cursor without harming what's around it:
@@ -45,13 +50,13 @@ spec fn has_room_to_grow(site: Site) -> Bool {
   cursor = site.cursor
   here = site.here
   convention = site.convention
-  typed = reading(line[..cursor], convention)
+  at_cursor = reading(line[..cursor], convention)
   end = editor.past_mark(line, cursor, here.quote)
-  (typed.held == 0 or convention is :windows)
-    and (here.word is none) == (typed.place is :between_words)
+  (at_cursor.held == 0 or convention is :windows)
+    and (here.word is none) == (at_cursor.place is :between_words)
     and (if here.word is some(word) {
       is_blank_or_end(line, end, convention)
-        and word.span.start + typed.held <= cursor
+        and word.span.start + at_cursor.held <= cursor
         and (here.quote is not none or word.span.end == cursor)
     })
     and if meaning.is_finished(reading(line, convention), convention) {

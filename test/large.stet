@@ -96,7 +96,7 @@ fn main() -> u8 {
   }
 
   if not stops_after_a_long_word() {
-    Log.line("Tab or choosing went wrong after a shell's syntax in a long word")
+    Log.line("Tab or choosing went wrong after what a shell would obey in a long word")
     return 1
   }
 

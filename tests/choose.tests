@@ -8,8 +8,8 @@ fn chosen(
   ignore_case: Bool = false,
 ) -> Text {
   (line, cursor) = with_cursor(drawn)
-  done = choose(line, cursor, convention, candidate, ignore_case)
-  "{done.line[..done.cursor]}|{done.line[done.cursor..]}"
+  now = choose(line, cursor, convention, candidate, ignore_case)
+  "{now.line[..now.cursor]}|{now.line[now.cursor..]}"
 }
 
 test "where Tab edits, choosing only adds to what was typed" {

@@ -1,10 +1,10 @@
 import wordsplit { BadCursor, Convention, Mark, Span, complete, join, locate, parse_partial, quote }
-import ./lines { Key, cursors, short_texts, typed, with_cursor }
+import ./lines { Key, cursors, short_texts, text_of, with_cursor }
 
 fn completed(drawn: Str, word: Str, convention: Convention) -> Text {
   (line, cursor) = with_cursor(drawn)
-  done = complete(line, cursor, word, convention)
-  "{done.line[..done.cursor]}|{done.line[done.cursor..]}"
+  now = complete(line, cursor, word, convention)
+  "{now.line[..now.cursor]}|{now.line[now.cursor..]}"
 }
 
 test "a completion replaces the whole word, and is quoted if it has to be" {
@@ -138,29 +138,29 @@ fn expect_completes(line: Str, word: Str, convention: Convention) {
   was = parse_partial(line, convention)
   for cursor in cursors(line) {
     here = locate(line, cursor, convention)
-    done = complete(line, cursor, word, convention)
-    expect done.line == "{line[..done.replaced.start]}{done.inserted}{line[done.replaced.end..]}"
+    now = complete(line, cursor, word, convention)
+    expect now.line == "{line[..now.replaced.start]}{now.inserted}{line[now.replaced.end..]}"
 
-    now = parse_partial(done.line, convention)
-    expect now.words[..here.index] == was.words[..here.index]
-    expect now.words[here.index].text == word and now.words[here.index].span.end == done.cursor
-    expect parse_partial(done.line[..done.cursor], convention).incomplete is none
+    parsed = parse_partial(now.line, convention)
+    expect parsed.words[..here.index] == was.words[..here.index]
+    expect parsed.words[here.index].text == word and parsed.words[here.index].span.end == now.cursor
+    expect parse_partial(now.line[..now.cursor], convention).incomplete is none
 
-    now_later = now.words[here.index + 1..].map(each => each.text)
+    now_later = parsed.words[here.index + 1..].map(each => each.text)
     later = was.words[here.index + Int(here.word is not none)..].map(each => each.text)
-    expect done.replaced.end <= (here.word?.span.end else cursor)
-    if done.replaced.end < (here.word?.span.end else 0) {
+    expect now.replaced.end <= (here.word?.span.end else cursor)
+    if now.replaced.end < (here.word?.span.end else 0) {
       // The rest of the word is taken for other words, so only a closing mark may be removed.
-      is_mark = done.replaced.end == cursor + 1 and line[cursor] == here.quote?.mark.byte
-      expect was.incomplete is some(:quote(_)) and (done.replaced.end == cursor or is_mark)
+      is_mark = now.replaced.end == cursor + 1 and line[cursor] == here.quote?.mark.byte
+      expect was.incomplete is some(:quote(_)) and (now.replaced.end == cursor or is_mark)
       expect later.is_empty() or word_has_blank_after(line, cursor, convention)
     } else {
       expect now_later == later
-      expect now.incomplete is none or was.incomplete is not none
+      expect parsed.incomplete is none or was.incomplete is not none
     }
 
     if was.incomplete is some(:quote(_)) and here.word?.span.end == line.size {
-      expect done.replaced.end <= cursor + Int(here.quote is not none)
+      expect now.replaced.end <= cursor + Int(here.quote is not none)
     }
   }
 }
@@ -182,24 +182,24 @@ test "the same holds for generated ones" (
   line: List<Key>,
   word: List<Key>,
 ) {
-  expect_completes(typed(line), typed(word), convention)
+  expect_completes(text_of(line), text_of(word), convention)
 }
 
 test "beginning a quoted word at the end of a line only matters to a word with a blank ahead" (
   convention: Convention,
   keys: List<Key>,
 ) {
-  line = typed(keys)
+  line = text_of(keys)
   if parse_partial(line, convention).incomplete is not none { return }
   for cursor in cursors(line) {
     finished = complete(line, cursor, "b", convention)
-    done = complete(line + ` "z`, cursor, "b", convention)
+    now = complete(line + ` "z`, cursor, "b", convention)
     if word_has_blank_after(line, cursor, convention) {
       is_mark = line[cursor] == locate(line, cursor, convention).quote?.mark.byte
-      expect done.line[..done.cursor] == finished.line[..finished.cursor]
-      expect done.replaced.end == cursor + Int(is_mark)
+      expect now.line[..now.cursor] == finished.line[..finished.cursor]
+      expect now.replaced.end == cursor + Int(is_mark)
     } else {
-      expect done.line == finished.line + ` "z`
+      expect now.line == finished.line + ` "z`
     }
   }
 }
@@ -209,8 +209,8 @@ fn expect_keeps_from_a_blank_on(line: Str, convention: Convention) {
   if parse_partial(line, convention).incomplete is not some(:quote(_)) { return }
   for cursor in cursors(line) {
     blank = first_blank(line[cursor..], convention) else continue
-    done = complete(line, cursor, "b", convention)
-    expect done.line[done.cursor..].ends_with(line[cursor + blank..])
+    now = complete(line, cursor, "b", convention)
+    expect now.line[now.cursor..].ends_with(line[cursor + blank..])
   }
 }
 
@@ -220,7 +220,7 @@ test "in every short line with an unclosed quote, all is kept from the next blan
 }
 
 test "it's kept in a generated line too" (convention: Convention, keys: List<Key>) {
-  expect_keeps_from_a_blank_on(typed(keys), convention)
+  expect_keeps_from_a_blank_on(text_of(keys), convention)
 }
 
 // Writes a word as `quote` does, or else in the quotes that a user chose, where they exist.
@@ -239,8 +239,8 @@ fn expect_keeps(earlier: Str, begun: Str, later: Str, convention: Convention) {
   is_open = parse_partial(line, convention).incomplete is some(:quote(_))
   if convention is :posix and later.contains(`\`) and not is_open { return }
 
-  done = complete(line, earlier.size + 1 + begun.size, "new", convention)
-  expect done.line == "{earlier} {begun[..1]}new{begun[..1]} {later}"
+  now = complete(line, earlier.size + 1 + begun.size, "new", convention)
+  expect now.line == "{earlier} {begun[..1]}new{begun[..1]} {later}"
 }
 
 test "beginning a quoted word before any short word, and completing it, keeps that word" {
@@ -259,8 +259,8 @@ test "beginning one among generated words keeps them all" (
   mark: Mark,
   later: List<(List<Key>, Mark?)>,
 ) {
-  earlier_words = earlier.map(typed)
-  closed = written(typed(prefix), mark, convention)
-  rest = later.map(((keys, chosen)) => written(typed(keys), chosen, convention)).join(" ")
+  earlier_words = earlier.map(text_of)
+  closed = written(text_of(prefix), mark, convention)
+  rest = later.map(((keys, chosen)) => written(text_of(keys), chosen, convention)).join(" ")
   expect_keeps(join(earlier_words, convention), closed[..closed.size - 1], rest, convention)
 }

@@ -1,5 +1,5 @@
 import wordsplit { Convention, join, quote, split }
-import ./lines { Key, short_texts, typed }
+import ./lines { Key, short_texts, text_of }
 
 test quote {
   "src/é-1.txt", :posix  => "src/é-1.txt"
@@ -37,6 +37,6 @@ test "generated words read back" (
   keys: List<List<Key>>,
   texts: List<Text>,
 ) {
-  words = keys.map(typed) + texts
+  words = keys.map(text_of) + texts
   expect split(join(words, convention), convention) == words
 }

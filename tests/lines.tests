@@ -3,7 +3,7 @@
 import wordsplit { Candidate }
 
 // One character of each kind that some convention treats in its own way.
-pub table Key | typed: Str {
+pub table Key | text: Str {
   letter      | "a"
   space       | " "
   single      | "'"
@@ -20,13 +20,13 @@ pub table Key | typed: Str {
   hash        | "#"
 }
 
-pub fn typed(keys: [Key]) -> Text { keys.map(key => key.typed).join("") }
+pub fn text_of(keys: [Key]) -> Text { keys.map(key => key.text).join("") }
 
 // Every text of up to `longest` characters, drawn from `keys`.
 pub fn short_texts(longest: Size, keys: [Key] = Key.all[..6]) -> List<Text> {
   var all: List<Text> = [""], latest: List<Text> = [""]
   for _ in 0..longest {
-    latest = latest.flat_map(text => keys.map(key => "{text}{key.typed}"))
+    latest = latest.flat_map(text => keys.map(key => "{text}{key.text}"))
     all.extend(latest)
   }
 

@@ -1,5 +1,5 @@
 import wordsplit { BadCursor, Convention, OpenQuote, complete, locate, parse_partial }
-import ./lines { Key, cursors, short_texts, typed, with_cursor }
+import ./lines { Key, cursors, short_texts, text_of, with_cursor }
 
 // The index, the whole word, the prefix, and where the open quote is.
 fn found(drawn: Str, convention: Convention) -> (Int, Text?, Text, Int?) {
@@ -90,15 +90,15 @@ test "in every short line, typing at the cursor lands where it was said to be" {
 }
 
 test "the same holds in a generated line" (convention: Convention, keys: List<Key>) {
-  expect_typing_agrees(typed(keys), convention)
+  expect_typing_agrees(text_of(keys), convention)
 }
 
 // The user completes a quoted word, and steps back over its closing mark to go on with it.
 fn expect_can_go_on(word: Str, convention: Convention) {
   for begun in [`cd "`, `cd '`] {
     open = locate(begun, begun.size, convention).quote else continue
-    done = complete(begun + " x", begun.size, word, convention)
-    here = locate(done.line, done.cursor - 1, convention)
+    now = complete(begun + " x", begun.size, word, convention)
+    here = locate(now.line, now.cursor - 1, convention)
     expect (here.prefix, here.quote?.mark) == (word, open.mark)
   }
 }
@@ -109,5 +109,5 @@ test "just inside the closing mark of any short completed word, the prefix is th
 }
 
 test "it is for a generated word too" (convention: Convention, keys: List<Key>) {
-  expect_can_go_on(typed(keys), convention)
+  expect_can_go_on(text_of(keys), convention)
 }

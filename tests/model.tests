@@ -2,9 +2,9 @@
 
 import shlex
 import wordsplit { Convention, Incomplete, Mark, OpenQuote, Partial, Span, Word }
-import ./lines { Key, short_texts, typed }
+import ./lines { Key, short_texts, text_of }
 
-// What comes next in a line: `size` bytes, of which those at the offsets in `kept` are text.
+// What comes next in a line: `size` bytes, of which those at `offsets` are text.
 type Token = text(Size, List<Size>) | mark(Mark) | blank | joined_line | half_escape
 
 fn plain_byte() -> Token { :text(1, [0]) }
@@ -52,8 +52,8 @@ fn plain_word(line: Str, start: Size, token: fn([u8], Mark?) -> Token) -> (Word,
     match token(line.bytes[at..], open?.mark) {
       :blank => break
       :joined_line => at += 2
-      :text(size, kept) => {
-        for offset in kept { sources.push(at + offset) }
+      :text(size, offsets) => {
+        for offset in offsets { sources.push(at + offset) }
         at += size
       }
       :mark(mark) => {
@@ -101,7 +101,7 @@ test "every short line is read as the model reads it" {
 }
 
 test "a generated line is read as the model reads it" (keys: List<Key>, any_text: Text) {
-  expect_as_model(typed(keys))
+  expect_as_model(text_of(keys))
   expect_as_model(any_text)
 }
 

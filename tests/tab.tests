@@ -13,8 +13,8 @@ fn tabbed(
   ignore_case: Bool = false,
 ) -> Text {
   (line, cursor) = with_cursor(drawn)
-  done = tab(line, cursor, convention, candidates, ignore_case).completion
-  "{done.line[..done.cursor]}|{done.line[done.cursor..]}"
+  now = tab(line, cursor, convention, candidates, ignore_case).completion
+  "{now.line[..now.cursor]}|{now.line[now.cursor..]}"
 }
 
 test "the matches begin with the prefix, byte for byte, and come in order, each once" {

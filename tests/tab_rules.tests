@@ -4,7 +4,7 @@
 import wordsplit {
   Candidate, Completion, Convention, Kind, choose, complete, locate, parse_partial, tab,
 }
-import ./lines { Key, cursors, short_texts, typed }
+import ./lines { Key, cursors, short_texts, text_of }
 
 fn plain_matches(begun: Str, candidates: [Candidate], any_case: Bool) -> List<Candidate> {
   var matches = List<Candidate>()
@@ -24,10 +24,10 @@ fn compared(text: Str, any_case: Bool) -> Text {
 
 // Returns the matches, and how many bytes of the prefix come before what they matched.
 fn plain_search(prefix: Str, candidates: [Candidate], ignore_case: Bool) -> (List<Candidate>, Int) {
-  for kept in [0, (prefix.find('=') else -1) + 1] {
+  for start in [0, (prefix.find('=') else -1) + 1] {
     for any_case in [false, ignore_case] {
-      matches = plain_matches(prefix[kept..], candidates, any_case)
-      if not matches.is_empty() { return (matches, kept) }
+      matches = plain_matches(prefix[start..], candidates, any_case)
+      if not matches.is_empty() { return (matches, start) }
     }
   }
 
@@ -37,9 +37,9 @@ fn plain_search(prefix: Str, candidates: [Candidate], ignore_case: Bool) -> (Lis
 // Returns the matches, and the word that they extend the prefix to. That's as far as they're all
 // alike, so long as a second Tab would still find them all.
 fn plain_find(prefix: Str, candidates: [Candidate], ignore_case: Bool) -> (List<Candidate>, Text) {
-  (matches, kept) = plain_search(prefix, candidates, ignore_case)
+  (matches, start) = plain_search(prefix, candidates, ignore_case)
   first = matches.first() else return ([], prefix)
-  begun = prefix.size - kept
+  begun = prefix.size - start
   for size in cursors(first.word).filter(size => size > begun).reversed() {
     word = prefix + first.word[begun..size]
     shared = compared(first.word[..size], ignore_case)
@@ -60,7 +60,7 @@ fn is_after_half_escape(before: Str) -> Bool {
 }
 
 // Whether a shell would obey any of what's been typed of a POSIX word.
-fn has_shell_syntax(begun: Str) -> Bool {
+fn shell_would_obey(begun: Str) -> Bool {
   begun.starts_with("#") or cursors(begun).any(at => {
     byte = begun.get(at) else return false
     mark = locate(begun, at, :posix).quote?.mark
@@ -77,7 +77,7 @@ fn is_place_to_edit(line: Str, cursor: Int, convention: Convention) -> Bool {
 
   here = locate(line, cursor, convention)
   word = here.word else return true
-  if convention is :posix and has_shell_syntax(line[word.span.start..cursor]) { return false }
+  if convention is :posix and shell_would_obey(line[word.span.start..cursor]) { return false }
 
   tail = line[cursor..word.span.end]
   open = here.quote else return tail.is_empty()
@@ -101,9 +101,9 @@ fn expect_takes_nothing(
   is_done: Bool,
 ) {
   here = locate(line, cursor, convention)
-  kept = if convention is :posix { cursor } else { here.word?.span.start else cursor }
+  start = if convention is :posix { cursor } else { here.word?.span.start else cursor }
   space: Text = if is_done { final_space(line, cursor, convention) } else { "" }
-  expect now.line.starts_with(line[..kept]) and now.line[kept..].ends_with(line[cursor..] + space)
+  expect now.line.starts_with(line[..start]) and now.line[start..].ends_with(line[cursor..] + space)
 
   was = wordsplit.split(line, convention) catch _ { return }
   words = wordsplit.split(now.line, convention)
@@ -261,9 +261,9 @@ test "they hold for generated lines and additions" (
   endings: List<(Key?, Kind)>,
 ) {
   candidates =
-    endings.map(((key, kind)) => Candidate { word: typed(shared) + (key?.typed else ""), kind })
-  expect_rules_throughout(typed(line), convention, candidates)
-  expect_rules_throughout(typed(line), convention, candidates.first_items(1))
+    endings.map(((key, kind)) => Candidate { word: text_of(shared) + (key?.text else ""), kind })
+  expect_rules_throughout(text_of(line), convention, candidates)
+  expect_rules_throughout(text_of(line), convention, candidates.first_items(1))
 }
 
 test "they hold for every three candidates that are easy to confuse" {
@@ -297,10 +297,10 @@ test "ignoring case, they hold for generated lines and additions" (
   other: Keys,
   kind: Kind,
 ) {
-  words = [typed(shared), typed(shared).upper_ascii() + typed(other)]
+  words = [text_of(shared), text_of(shared).upper_ascii() + text_of(other)]
   endings = words.map(word => Candidate { word, kind })
-  expect_rules_throughout(typed(line), convention, endings, ignore_case: true)
-  expect_rules_throughout(typed(line), convention, endings[1..], ignore_case: true)
+  expect_rules_throughout(text_of(line), convention, endings, ignore_case: true)
+  expect_rules_throughout(text_of(line), convention, endings[1..], ignore_case: true)
 }
 
 test "they hold for every three candidates that differ in case, with the option on or off" {
