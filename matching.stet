@@ -20,6 +20,7 @@ pub fn Found.is_done(self) -> Bool { @matches.size == 1 and @matches[0].kind is 
 
 pub fn find(prefix: Str, candidates: [Candidate], ignore_case: Bool) -> Found {
   claim result.is_for_prefix(prefix, candidates, ignore_case)
+  claim result.adds_all_of_an_only_match(prefix)
 
   var found = find_right_case_first(prefix, candidates, ignore_case)
   if found.matches.is_empty() and prefix.find('=') is some(at) {
@@ -27,6 +28,7 @@ pub fn find(prefix: Str, candidates: [Candidate], ignore_case: Bool) -> Found {
     if not found.matches.is_empty() { found.kept = prefix[..at + 1] }
   }
 
+  proof an_only_match_is_shared_whole(found, prefix, candidates, ignore_case)
   found
 }
 

@@ -1,7 +1,7 @@
 // The package's laws, with a part for each section of "What's proved" in README.md. This module is
 // only here for its proofs, and users can't import it.
 
-part laws/splitting, laws/cursor, laws/completing, laws/tab, laws/choosing
+part laws/splitting, laws/cursor, laws/completing, laws/tab, laws/choosing, proofs/laws
 
 import ./editor
 import ./grammar { Scan }

@@ -42,18 +42,7 @@ pub proof fn the_chosen_word_is_the_kept_text_and_the_match(
     }
   }
 
-  if locate(line, cursor, convention) returns here
-      and tab(line, cursor, convention, candidates, ignore_case) returns pressed
-      and pressed.matches.has(chosen)
-      and choose(line, cursor, convention, chosen, ignore_case) returns _ {
-    found = matching.find(here.prefix, [chosen], ignore_case)
-    matching.a_match_is_found_alone(
-      here.prefix, pressed.matches, chosen, found, candidates, ignore_case,
-    )
-    prove found.kept.bytes == pressed.kept.bytes
-    prove found.addition.bytes == (pressed.kept.bytes + chosen.word.bytes)[here.prefix.size..]
-    prove found.matches == [chosen] and found.is_done() == (chosen.kind is :final)
-  }
+  choosing_finds_the_same_match(line, cursor, convention, candidates, chosen, ignore_case)
 }
 
 pub proof fn choosing_changes_one_word_of_a_finished_line(
@@ -81,18 +70,4 @@ pub proof fn choosing_changes_one_word_of_a_finished_line(
   }
 
   positions.later_text_only_adds(line, cursor, convention)
-  if locate(line, cursor, convention) returns here
-      and choose(line, cursor, convention, chosen, ignore_case) returns now
-      and tab(line, cursor, convention, [chosen], ignore_case) returns alone {
-    if now == alone.completion {
-      tab_only_grows_one_word_of_a_finished_line(line, cursor, convention, [chosen], ignore_case)
-    } else {
-      earlier = meaning.reading(line.bytes[..cursor], convention).words
-      next = here.index + Int(here.word is not none)
-      prove earlier == was[..here.index]
-      prove editor.splits_at(line, now.replaced.end, next, convention)
-      prove meaning.words(now.line, convention)
-        == earlier + [alone.kept.bytes + chosen.word.bytes] + was[next..]
-    }
-  }
 }

@@ -55,32 +55,6 @@ pub proof fn tab_writes_what_the_matches_share(
         and word[here.prefix.size..].is_prefix_of(first[part.size..])
     }
   }
-
-  if locate(line, cursor, convention) returns here
-      and tab(line, cursor, convention, candidates, ignore_case) returns pressed
-      and tab_key.is_place_to_edit(here, line, cursor, convention)
-      and not pressed.matches.is_empty() {
-    now = pressed.completion
-    found = matching.find(here.prefix, candidates, ignore_case)
-    part = matching.matched_part(here.prefix, candidates, ignore_case)
-    any_case = matching.is_any_case(part, candidates, ignore_case)
-    kept = here.prefix.bytes[..here.prefix.size - part.size]
-    first = pressed.matches[0].word
-    prove here.prefix.bytes == kept + part
-    prove matching.is_shared_beginning(part + found.addition.bytes, pressed.matches, any_case)
-    if found.is_done() {
-      matching.is_no_longer(first, part + found.addition.bytes, pressed.matches, any_case)
-      prove found.addition.bytes == first.bytes[part.size..]
-      prove any_case or part + found.addition.bytes == first.bytes
-      prove meaning.words(now.line, convention).get(here.index)
-        == here.prefix.bytes + found.addition.bytes
-    } else {
-      word = editor.prefix_at(now.line, now.cursor, convention)
-      prove word == here.prefix.bytes + found.addition.bytes
-      prove word[kept.size..] == part + found.addition.bytes
-      prove word[here.prefix.size..] == found.addition.bytes
-    }
-  }
 }
 
 pub proof fn a_done_word_names_its_match(
@@ -97,24 +71,6 @@ pub proof fn a_done_word_names_its_match(
       and only.kind is :final {
     meaning.words(pressed.completion.line, convention).get(here.index) is some(word)
       and is_name_as_typed(word, only.word, here.prefix)
-  }
-
-  if locate(line, cursor, convention) returns here
-      and tab(line, cursor, convention, candidates, ignore_case: true) returns pressed
-      and (pressed.completion.line != line
-        or tab_key.is_place_to_edit(here, line, cursor, convention))
-      and pressed.matches is [only]
-      and only.kind is :final {
-    found = matching.find(here.prefix, candidates, true)
-    part = matching.matched_part(here.prefix, candidates, true)
-    any_case = matching.is_any_case(part, candidates, true)
-    prove pressed.matches == found.matches and found.is_done()
-    prove matching.is_shared_beginning(part + found.addition.bytes, pressed.matches, any_case)
-    matching.is_no_longer(only.word, part + found.addition.bytes, pressed.matches, any_case)
-    prove found.addition.bytes == only.word.bytes[part.size..]
-    prove meaning.words(pressed.completion.line, convention).get(here.index)
-      == here.prefix.bytes + found.addition.bytes
-    prove is_name_as_typed(here.prefix.bytes + found.addition.bytes, only.word, here.prefix)
   }
 }
 
@@ -185,24 +141,7 @@ pub proof fn a_second_tab_changes_nothing(
       and second.completion.cursor == first.completion.cursor
   }
 
-  if locate(line, cursor, convention) returns here
-      and tab(line, cursor, convention, candidates, ignore_case) returns first {
-    now = first.completion
-    if locate(now.line, now.cursor, convention) returns there {
-      if not (first.matches.size == 1 and first.matches[0].kind is :final)
-          and (now.line != line or now.cursor != cursor)
-          and tab(now.line, now.cursor, convention, candidates, ignore_case) returns _ {
-        matching.nothing_more_is_found(
-          here.prefix,
-          matching.find(here.prefix, candidates, ignore_case),
-          there.prefix,
-          matching.find(there.prefix, candidates, ignore_case),
-          candidates,
-          ignore_case,
-        )
-      }
-    }
-  }
+  a_second_tab_finds_nothing_more(line, cursor, convention, candidates, ignore_case)
 }
 
 pub proof fn tab_only_grows_one_word_of_a_finished_line(

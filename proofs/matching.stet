@@ -11,6 +11,23 @@ proof fn ends_at_a_boundary(word: Str, any_case: Bool) {
   }
 }
 
+// What one match shares with itself is all of it.
+proof fn an_only_match_is_shared_whole(
+  found: Found,
+  prefix: [u8],
+  candidates: [Candidate],
+  ignore_case: Bool,
+) {
+  require found.is_for_prefix(prefix, candidates, ignore_case)
+  claim found.adds_all_of_an_only_match(prefix)
+
+  part = matched_part(prefix, candidates, ignore_case)
+  any_case = is_any_case(part, candidates, ignore_case)
+  if found.matches is [only] {
+    is_no_longer(only.word, part + found.addition.bytes, found.matches, any_case)
+  }
+}
+
 // Once the addition has been made, the same candidates match, and they share nothing more.
 pub proof fn nothing_more_is_found(
   prefix: Str,
@@ -24,8 +41,8 @@ pub proof fn nothing_more_is_found(
   spec longer_part = matched_part(longer, candidates, ignore_case)
   spec any_case = is_any_case(part, candidates, ignore_case)
 
-  require first.is_for(part, candidates, any_case)
-  require second.is_for(longer_part, candidates, is_any_case(longer_part, candidates, ignore_case))
+  require first.is_for_prefix(prefix, candidates, ignore_case)
+  require second.is_for_prefix(longer, candidates, ignore_case)
   require longer.bytes == prefix.bytes + first.addition.bytes
 
   claim second.matches == first.matches and second.addition.is_empty()
@@ -44,7 +61,7 @@ pub proof fn nothing_more_is_found(
 // With the other candidates gone, a match still matches the same part of the prefix.
 pub proof fn a_match_is_found_alone(
   prefix: Str,
-  matches: [Candidate],
+  among: Found,
   chosen: Candidate,
   alone: Found,
   candidates: [Candidate],
@@ -54,17 +71,19 @@ pub proof fn a_match_is_found_alone(
   spec part_alone = matched_part(prefix, [chosen], ignore_case)
   spec any_case = is_any_case(part_alone, [chosen], ignore_case)
 
-  require are_matches(matches, part, candidates, is_any_case(part, candidates, ignore_case))
-  require matches.has(chosen), alone.is_for(part_alone, [chosen], any_case)
+  require among.is_for_prefix(prefix, candidates, ignore_case) and among.matches.has(chosen)
+  require alone.is_for_prefix(prefix, [chosen], ignore_case)
 
-  claim part_alone == part and alone.matches == [chosen]
-  claim part.size <= chosen.word.size and alone.addition.bytes == chosen.word.bytes[part.size..]
+  claim alone.matches == [chosen] and alone.kept == among.kept
+  claim prefix.size <= among.kept.size + chosen.word.size
+    and alone.addition.bytes == (among.kept.bytes + chosen.word.bytes)[prefix.size..]
 
   prove has_word(candidates, chosen.word)
   prove begins_with(chosen.word, part, ignore_case)
   prove part_alone == part
   prove begins_with(chosen.word, part, any_case)
   is_no_longer(chosen.word, part + alone.addition.bytes, alone.matches, any_case)
+  prove alone.addition.bytes == chosen.word.bytes[part.size..]
 }
 
 proof fn same_candidates_begin(
@@ -85,7 +104,7 @@ proof fn same_candidates_begin(
   }
 }
 
-pub proof fn is_no_longer(other: Str, text: [u8], matches: [Candidate], any_case: Bool) {
+proof fn is_no_longer(other: Str, text: [u8], matches: [Candidate], any_case: Bool) {
   require is_shared_beginning(text, matches, any_case), all_begin_with(matches, other, any_case)
   claim other.size <= text.size
 }

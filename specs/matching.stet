@@ -14,6 +14,12 @@ pub spec fn Found.is_for_prefix(
     and if @matches.is_empty() { @kept.is_empty() } else { @kept.bytes + part == prefix }
 }
 
+pub spec fn Found.adds_all_of_an_only_match(self, prefix: [u8]) -> Bool {
+  [only] = @matches else return true
+  size = prefix.size - @kept.size
+  0 <= size <= only.word.size and @addition.bytes == only.word.bytes[size..]
+}
+
 // What the matches have to begin with.
 pub spec fn matched_part(prefix: [u8], candidates: [Candidate], ignore_case: Bool) -> [u8] {
   if any given in candidates { begins_with(given.word, prefix, ignore_case) } { return prefix }
