@@ -4,6 +4,7 @@
 part laws/splitting, laws/cursor, laws/completing, laws/tab, laws/choosing, proofs/laws
 
 import ./editor
+import ./edits
 import ./grammar { Scan }
 import ./matching
 import ./meaning

@@ -1,4 +1,5 @@
 // What an editor does for the Tab key. Unlike a completion, it only adds to what was typed.
+// laws/tab.stet has what it promises.
 
 part specs/tab_key, proofs/tab_key
 

@@ -188,14 +188,7 @@ pub fn tab(
   claim if succeeds { tab_key.is_empty_if_idle(result.completion, line, cursor) }
   claim if succeeds {
     spec prefix = locate(line, cursor, convention).prefix
-    spec part = matching.matched_part(prefix, candidates, ignore_case)
-    spec any_case = matching.is_any_case(part, candidates, ignore_case)
-    matching.are_matches(result.matches, part, candidates, any_case)
-      and if result.matches.is_empty() {
-        result.kept.is_empty()
-      } else {
-        result.kept.bytes + part == prefix.bytes
-      }
+    matching.are_matches_and_kept_text(result.matches, result.kept, prefix, candidates, ignore_case)
   }
 
   tab_key.press(editor.survey(line, cursor, convention), candidates, ignore_case)

@@ -1,6 +1,35 @@
-// What Tab promises.
+// All that Tab promises of its answer. `tab` makes the first two promises itself too, so that a
+// caller's proofs can use them.
 
 part of proved
+
+pub proof fn tab_reports_its_edit(
+  line: Str,
+  cursor: Int,
+  convention: Convention,
+  candidates: [Candidate],
+  ignore_case: Bool,
+) {
+  claim if tab(line, cursor, convention, candidates, ignore_case) returns pressed {
+    edits.is_edit_of(pressed.completion, line)
+      and tab_key.is_empty_if_idle(pressed.completion, line, cursor)
+  }
+}
+
+pub proof fn tab_finds_exactly_the_matches(
+  line: Str,
+  cursor: Int,
+  convention: Convention,
+  candidates: [Candidate],
+  ignore_case: Bool,
+) {
+  claim if locate(line, cursor, convention) returns here
+      and tab(line, cursor, convention, candidates, ignore_case) returns pressed {
+    matching.are_matches_and_kept_text(
+      pressed.matches, pressed.kept, here.prefix, candidates, ignore_case,
+    )
+  }
+}
 
 // An editor puts the kept text and a match in place of the word, so together they have to hold all
 // that was typed of it. This doesn't use the rules for matching, so a slip there can't excuse it.
@@ -54,6 +83,23 @@ pub proof fn tab_writes_what_the_matches_share(
         and matching.is_shared_beginning(word[kept.size..], pressed.matches, any_case)
         and word[here.prefix.size..].is_prefix_of(first[part.size..])
     }
+  }
+
+  the_grown_word_has_three_parts(line, cursor, convention, candidates, ignore_case)
+}
+
+pub proof fn tab_changes_nothing_elsewhere(
+  line: Str,
+  cursor: Int,
+  convention: Convention,
+  candidates: [Candidate],
+  ignore_case: Bool,
+) {
+  claim if locate(line, cursor, convention) returns here
+      and tab(line, cursor, convention, candidates, ignore_case) returns pressed
+      and (pressed.matches.is_empty()
+        or not tab_key.is_place_to_edit(here, line, cursor, convention)) {
+    pressed.completion.line == line and pressed.completion.cursor == cursor
   }
 }
 

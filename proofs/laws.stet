@@ -1,6 +1,25 @@
-// The longer steps of the laws. Each applies a lemma about matching to the calls that a law makes.
+// The longer steps of the laws. Each says something about matching, for the calls that a law makes.
 
 part of proved
+
+// They're the kept text, the matched part of the prefix, and the addition.
+proof fn the_grown_word_has_three_parts(
+  line: Str,
+  cursor: Int,
+  convention: Convention,
+  candidates: [Candidate],
+  ignore_case: Bool,
+) {
+  claim if locate(line, cursor, convention) returns here
+      and matching.find(here.prefix, candidates, ignore_case) returns found
+      and not found.matches.is_empty() {
+    spec part = matching.matched_part(here.prefix, candidates, ignore_case)
+    spec word = here.prefix.bytes + found.addition.bytes
+    here.prefix.bytes[..here.prefix.size - part.size] == found.kept.bytes
+      and word[found.kept.size..] == part + found.addition.bytes
+      and word[here.prefix.size..] == found.addition.bytes
+  }
+}
 
 proof fn a_second_tab_finds_nothing_more(
   line: Str,

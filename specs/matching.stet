@@ -10,8 +10,21 @@ pub spec fn Found.is_for_prefix(
   ignore_case: Bool,
 ) -> Bool {
   part = matched_part(prefix, candidates, ignore_case)
-  @is_for(part, candidates, is_any_case(part, candidates, ignore_case))
-    and if @matches.is_empty() { @kept.is_empty() } else { @kept.bytes + part == prefix }
+  are_matches_and_kept_text(@matches, @kept, prefix, candidates, ignore_case)
+    and @is_for(part, candidates, is_any_case(part, candidates, ignore_case))
+}
+
+// The same, without what they share.
+pub spec fn are_matches_and_kept_text(
+  matches: [Candidate],
+  kept: [u8],
+  prefix: [u8],
+  candidates: [Candidate],
+  ignore_case: Bool,
+) -> Bool {
+  part = matched_part(prefix, candidates, ignore_case)
+  are_matches(matches, part, candidates, is_any_case(part, candidates, ignore_case))
+    and if matches.is_empty() { kept.is_empty() } else { kept + part == prefix }
 }
 
 pub spec fn Found.adds_all_of_an_only_match(self, prefix: [u8]) -> Bool {
