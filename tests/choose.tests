@@ -1,5 +1,5 @@
 import wordsplit { BadCursor, Candidate, Convention, Span, choose, tab }
-import ./lines { file, folder, with_cursor }
+import ./lines { draw, file, folder, with_cursor }
 
 fn chosen(
   drawn: Str,
@@ -8,8 +8,7 @@ fn chosen(
   ignore_case: Bool = false,
 ) -> Text {
   (line, cursor) = with_cursor(drawn)
-  now = choose(line, cursor, convention, candidate, ignore_case)
-  "{now.line[..now.cursor]}|{now.line[now.cursor..]}"
+  draw(choose(line, cursor, convention, candidate, ignore_case))
 }
 
 test "where Tab edits, choosing only adds to what was typed" {
@@ -51,14 +50,13 @@ test "a backslash in double quotes doesn't escape a !, so only choosing writes t
   name = file(`a\!b`)
   pressed = tab(`cat "a\!`, 8, :posix, [name])
   expect pressed.matches == [name]
-  expect (pressed.completion.line, pressed.completion.cursor) == (`cat "a\!`, 8)
+  expect draw(pressed.completion) == `cat "a\!|`
   expect chosen(`cat "a\!|`, name) == `cat "a\\"\!"b"|`
 }
 
 test "in Tab's new line, what Tab added counts as typed, and keeps its case" {
   readmes = [file("README"), file("Readme")]
-  now = tab("cat r", 5, :posix, readmes, ignore_case: true).completion
-  expect (now.line, now.cursor) == ("cat rEADME", 10)
+  expect draw(tab("cat r", 5, :posix, readmes, ignore_case: true).completion) == "cat rEADME|"
   expect chosen("cat r|", file("Readme"), ignore_case: true) == "cat readme |"
   expect chosen("cat rEADME|", file("Readme"), ignore_case: true) == "cat rEADME |"
 }

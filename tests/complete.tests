@@ -1,10 +1,9 @@
 import wordsplit { BadCursor, Convention, Mark, Span, complete, join, locate, parse_partial, quote }
-import ./lines { Key, cursors, short_texts, text_of, with_cursor }
+import ./lines { Key, cursors, draw, short_texts, text_of, with_cursor }
 
 fn completed(drawn: Str, word: Str, convention: Convention) -> Text {
   (line, cursor) = with_cursor(drawn)
-  now = complete(line, cursor, word, convention)
-  "{now.line[..now.cursor]}|{now.line[now.cursor..]}"
+  draw(complete(line, cursor, word, convention))
 }
 
 test "a completion replaces the whole word, and is quoted if it has to be" {

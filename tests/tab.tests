@@ -1,5 +1,5 @@
 import wordsplit { BadCursor, Candidate, Convention, Span, complete, tab }
-import ./lines { file, folder, with_cursor }
+import ./lines { draw, file, folder, with_cursor }
 
 fn matches(drawn: Str, candidates: [Candidate], ignore_case: Bool = false) -> List<Candidate> {
   (line, cursor) = with_cursor(drawn)
@@ -13,8 +13,7 @@ fn tabbed(
   ignore_case: Bool = false,
 ) -> Text {
   (line, cursor) = with_cursor(drawn)
-  now = tab(line, cursor, convention, candidates, ignore_case).completion
-  "{now.line[..now.cursor]}|{now.line[now.cursor..]}"
+  draw(tab(line, cursor, convention, candidates, ignore_case).completion)
 }
 
 test "the matches begin with the prefix, byte for byte, and come in order, each once" {
