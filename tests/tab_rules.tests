@@ -2,10 +2,22 @@
 
 import wordsplit { Candidate, Convention, Kind, locate, tab }
 import ./lines { Key, cursors, short_texts, text_of }
-import ./tab_checks { expect_rules }
+import ./tab_checks { expect_rules, expect_tab_rules }
 
 // Each candidate is the cursor's prefix and then one of `endings`. To try `ignore_case`, that
 // prefix is in capitals.
+fn candidates_at(
+  line: Str,
+  cursor: Int,
+  convention: Convention,
+  endings: [Candidate],
+  ignore_case: Bool = false,
+) -> List<Candidate> {
+  prefix = locate(line, cursor, convention).prefix
+  begun = if ignore_case { prefix.upper_ascii() } else { prefix }
+  endings.map(ending => Candidate { ..ending, word: begun + ending.word })
+}
+
 fn expect_rules_throughout(
   line: Str,
   convention: Convention,
@@ -13,9 +25,7 @@ fn expect_rules_throughout(
   ignore_case: Bool = false,
 ) {
   for cursor in cursors(line) {
-    prefix = locate(line, cursor, convention).prefix
-    begun = if ignore_case { prefix.upper_ascii() } else { prefix }
-    candidates = endings.map(ending => Candidate { ..ending, word: begun + ending.word })
+    candidates = candidates_at(line, cursor, convention, endings, ignore_case)
     expect_rules(line, cursor, convention, candidates, ignore_case)
   }
 }
@@ -49,6 +59,11 @@ test "they hold for every short addition, in each kind of quote" {
   }
 }
 
+// Endings that all begin with `shared`, and have at most one key after it.
+fn endings_after(shared: [Key], tails: [(Key?, Kind)]) -> List<Candidate> {
+  tails.map(((key, kind)) => Candidate { word: text_of(shared) + (key?.text else ""), kind })
+}
+
 // Each match is chosen at each cursor, so longer lines would be slow.
 type Line = List<Key> where it.size <= 128
 
@@ -56,12 +71,29 @@ test "they hold for generated lines and additions" (
   convention: Convention,
   line: Line,
   shared: List<Key>,
-  endings: List<(Key?, Kind)>,
+  tails: List<(Key?, Kind)>,
 ) {
-  candidates =
-    endings.map(((key, kind)) => Candidate { word: text_of(shared) + (key?.text else ""), kind })
-  expect_rules_throughout(text_of(line), convention, candidates)
-  expect_rules_throughout(text_of(line), convention, candidates.first_items(1))
+  endings = endings_after(shared, tails)
+  expect_rules_throughout(text_of(line), convention, endings)
+  expect_rules_throughout(text_of(line), convention, endings.first_items(1))
+}
+
+type LongLine = List<Key> where it.size <= 512
+
+test "Tab's rules hold for long generated lines, at the end and at every eighth cursor before it" (
+  convention: Convention,
+  keys: LongLine,
+  shared: List<Key>,
+  tails: List<(Key?, Kind)>,
+) {
+  line = text_of(keys)
+  endings = endings_after(shared, tails)
+  for group in cursors(line).reversed().chunks(8) {
+    cursor = group[0]
+    candidates = candidates_at(line, cursor, convention, endings)
+    expect_tab_rules(line, cursor, convention, candidates)
+    expect_tab_rules(line, cursor, convention, candidates.first_items(1))
+  }
 }
 
 test "they hold for every three candidates that are easy to confuse" {
