@@ -1,8 +1,11 @@
 // Checks that real shells read the words that the package writes under the POSIX convention.
 
-import exec { any_argument }
+import exec
 import io
 import wordsplit { Candidate }
+
+// A line, and the words that a shell has to read in it.
+data Case { line: Text, words: List<Text> }
 
 // Every ASCII character but NUL, alone and around the characters that quoting treats specially.
 fn awkward_words() -> List<Text> {
@@ -15,17 +18,22 @@ fn awkward_words() -> List<Text> {
   words
 }
 
-fn shell_reads(line: Str, words: [Text]) -> Bool {
-  script = `printf '%s\0' ` + line
-  printed = exec.output("sh -c {any_argument(script)}", timeout: 30s)
-  printed == words.map(word => "{word}\u{0}").join("")
-}
-
 // Each word is typed as `opening` and a Tab, which puts a space after it.
 fn tabbed(opening: Str, words: [Text]) -> Text {
   words
     .map(word => wordsplit.tab(opening, opening.size, :posix, [Candidate { word }]).completion.line)
     .join("")
+}
+
+// All of the awkward words on one line, from each call that writes them.
+fn awkward_lines() -> List<Case> {
+  words = awkward_words()
+  joined = wordsplit.join(words.map(word => word[..]), :posix)
+  completed = words.map(word => wordsplit.complete(`"`, 1, word, :posix).line).join(" ")
+  [joined, completed, tabbed("", words), tabbed("'", words), tabbed(`"`, words)].map(line => Case {
+    line,
+    words,
+  })
 }
 
 // Every two printable characters, in each kind of quote and outside one. A shell is meant to expand
@@ -68,10 +76,10 @@ fn whole_words() -> List<Text> {
   written
 }
 
-// Returns the first written word that the shell reads in another way than the package does.
-fn first_misread(shell: exec.Command, written: [Text]) -> Text? {
-  script = written.map(word => `printf '%s\0' ` + word + "\n").join("")
-  printed = io.with_temp_folder(folder => {
+// Returns what went wrong, if the shell doesn't read each line as its words.
+fn first_fault(shell: exec.Command, cases: [Case]) -> Text? {
+  script = cases.map(case => `printf '%s\0' ` + case.line + "\n").join("")
+  ran = io.with_temp_folder(folder => {
     // A pattern only shows if a file matches it.
     for name in ["a", "aa"] { io.save("{folder}/{name}", "") }
     options = exec.Start {
@@ -81,37 +89,30 @@ fn first_misread(shell: exec.Command, written: [Text]) -> Text? {
       input_permit: exec.any_input(),
     }
 
-    exec.run(shell, options, timeout: 120s, input: script.bytes).unchecked_output.utf8_lossy()
+    exec.run(shell, options, timeout: 120s, input: script.bytes)
   })
 
-  read = printed.split('\u{0}').list()
-  for at, word in written {
-    if read.get(at) != wordsplit.split(word, :posix)[0] { return word }
+  var unread = ran.unchecked_output[..]
+  for case in cases {
+    printed = case.words.map(word => "{word}\u{0}").join("")
+    unread = unread.strip_prefix(printed) else return "it read other words from {case.line}"
   }
 
-  none
+  if not unread.is_empty() { return "it read too many words" }
+  if ran.output_if_ok() is none { "it failed" } else { none }
 }
 
 fn main() -> u8 {
-  words = awkward_words()
-  joined = wordsplit.join(words.map(word => word[..]), :posix)
-  completed = words.map(word => wordsplit.complete(`"`, 1, word, :posix).line).join(" ")
-  for line in [joined, completed, tabbed("", words), tabbed("'", words), tabbed(`"`, words)] {
-    if not shell_reads(line, words) {
-      Log.line("the shell read other words from {line}")
-      return 1
-    }
-  }
-
   written = finished_words() + whole_words()
-  if first_misread("sh", written) is some(word) {
-    Log.line("sh read another word from {word}")
+  printable = written.map(line => Case { line, words: wordsplit.split(line, :posix) })
+  if first_fault("sh", awkward_lines() + printable) is some(fault) {
+    Log.line("sh: {fault}")
     return 1
   }
 
-  // Only an interactive shell expands its history.
-  if first_misread("bash --norc --noediting -i", written) is some(word) {
-    Log.line("an interactive bash read another word from {word}")
+  // Only an interactive shell expands its history. It isn't given control characters.
+  if first_fault("bash --norc --noediting -i", printable) is some(fault) {
+    Log.line("an interactive bash: {fault}")
     return 1
   }
 
