@@ -64,45 +64,32 @@ fn stops_after_a_long_word() -> Bool {
     and wordsplit.choose(line, line.size, :posix, pressed.matches[0]).line == "'{line}(a)'"
 }
 
-fn main() -> u8 {
+// Each check's name, and whether it passed.
+fn results(convention: Convention) -> List<(Text, Bool)> {
   backslashes = `\`.repeat(count) + `"` + `\`.repeat(count)
-  quotes = `'"`.repeat(count)
+  [
+    ("reading back many words", survives(List.filled(count, "é 'b"), convention)),
+    ("reading back long words", survives([backslashes, `'"`.repeat(count)], convention)),
+    ("keeping a rest of quoted words", keeps_a_long_rest(`"a b"`, convention)),
+    ("keeping a rest of quoted values", keeps_a_long_rest(`a="b c"`, convention)),
+    ("Tab among many candidates", tabs_among_many(convention)),
+    ("Tab among many candidates in any case", tabs_among_many_in_any_case(convention)),
+    ("Tab on long words in any case", tabs_long_words_in_any_case(convention)),
+    ("Tab in a long line", tabs_in_a_long_line("", convention)),
+    ("Tab in a long line's quote", tabs_in_a_long_line(`"`, convention)),
+    ("stopping at what a shell would obey", convention is not :posix or stops_after_a_long_word()),
+    ("halving a long run of backslashes", convention is not :windows or halves_a_long_run()),
+  ]
+}
+
+fn main() -> u8 {
   for convention in Convention.all {
-    many = List.filled(count, "é 'b")
-    if not (survives(many, convention) and survives([backslashes, quotes], convention)) {
-      Log.line("a large line didn't read back under {convention.name}")
-      return 1
+    for (name, has_passed) in results(convention) {
+      if not has_passed {
+        Log.line("{name} went wrong under {convention.name}")
+        return 1
+      }
     }
-
-    if not (keeps_a_long_rest(`"a b"`, convention) and keeps_a_long_rest(`a="b c"`, convention)) {
-      Log.line("a completion lost the rest of a large line under {convention.name}")
-      return 1
-    }
-
-    if not tabs_among_many(convention) {
-      Log.line("Tab went wrong with many candidates under {convention.name}")
-      return 1
-    }
-
-    if not (tabs_among_many_in_any_case(convention) and tabs_long_words_in_any_case(convention)) {
-      Log.line("Tab went wrong ignoring case in large input under {convention.name}")
-      return 1
-    }
-
-    if not (tabs_in_a_long_line("", convention) and tabs_in_a_long_line(`"`, convention)) {
-      Log.line("Tab went wrong in a large line under {convention.name}")
-      return 1
-    }
-  }
-
-  if not stops_after_a_long_word() {
-    Log.line("Tab or choosing went wrong after what a shell would obey in a long word")
-    return 1
-  }
-
-  if not halves_a_long_run() {
-    Log.line("a long run of backslashes wasn't halved in a prefix")
-    return 1
   }
 
   0
