@@ -44,16 +44,44 @@ test "between words, it adds one" {
   expect completed("cp \\|\ny", "a", :posix) == "cp a| \\\ny"
 }
 
-test "an unclosed quote doesn't cost the user the rest of the line" {
-  expect completed(`cp "my fi| backup/`, "my file", :posix) == `cp "my file"| backup/`
-  expect completed(`cp "my fi| "old files"`, "my file", :posix) == `cp "my file"| "old files"`
-  expect completed(`cp "my fi|backup/`, "my file", :posix) == `cp "my file"| backup/`
-  expect completed(`cp fi|"a b c`, "file", :posix) == `cp file| "a b c`
+test "with an unclosed quote, a closed word with no blank after the cursor is replaced whole" {
   expect completed(`cp fi|xx "a b`, "file", :posix) == `cp file| "a b`
-  expect completed(`cd "C:\|" /q`, `C:\my dir`, :windows) == `cd "C:\my dir"| /q`
+  expect completed(`cp "my f|ile" a "other`, "my fig", :posix) == `cp "my fig"| a "other`
 }
 
-test "a quote that's left open in a later word only spares a word with a blank after the cursor" {
+test "a word with a quoted or escaped blank after the cursor loses nothing after the cursor" {
+  expect completed(`cp "my| old file" "other`, "my fig", :posix) == `cp "my fig"| old file" "other`
+  expect completed(`cp "my f| "old files"`, "my fig", :posix) == `cp "my fig"| "old files"`
+  expect completed(`cp "my fi| backup/`, "my file", :posix) == `cp "my file"| backup/`
+  expect completed(`cp "my fi| "old files"`, "my file", :posix) == `cp "my file"| "old files"`
+  expect completed(`cp "a| --to="b c"`, "x", :posix) == `cp "x"| --to="b c"`
+  expect completed(`cp "a| "b c"/d "e f"`, "x", :posix) == `cp "x"| "b c"/d "e f"`
+  expect completed(`cp "a| 'b"c d' e`, "x", :posix) == `cp "x"| 'b"c d' e`
+  expect completed(`cp "a| b"/c d "e`, "x", :posix) == `cp "x"| b"/c d "e`
+  expect completed(`cp "a| b"/c d it's`, "x", :posix) == `cp "x"| b"/c d it's`
+  expect completed(`git "fi| -m "\"hi\" there"`, "x", :posix) == `git "x"| -m "\"hi\" there"`
+  expect completed(`cut "fi| my\ file -d " "`, "x", :posix) == `cut "x"| my\ file -d " "`
+  expect completed(`git "fi| --m="fix: "`, "file", :posix) == `git "file"| --m="fix: "`
+  expect completed(`cut "fi| -d" "`, "file", :posix) == `cut "file"| -d" "`
+  expect completed(`cp "fi| "a"" b"`, "x", :doubled) == `cp "x"| "a"" b"`
+  expect completed(`awk 'pr| -F' ' data`, "print", :doubled) == `awk 'print'| -F' ' data`
+  expect completed(`cp a|b\ c "d`, "x", :posix) == `cp x| b\ c "d`
+  expect completed(`cp |"my fi "old files"`, "new", :posix) == `cp "new"| "my fi "old files"`
+}
+
+test "nor does a word whose own quote is the unclosed one" {
+  expect completed(`cp "my fi|backup/`, "my file", :posix) == `cp "my file"| backup/`
+  expect completed(`cp fi|"a b c`, "file", :posix) == `cp file| "a b c`
+}
+
+test "those words do lose a closing mark that's right at the cursor" {
+  expect completed(`cp "a|"b" c" "d`, "x", :posix) == `cp "x"| b" c" "d`
+  expect completed(`cd "C:\|" /q`, `C:\my dir`, :windows) == `cd "C:\my dir"| /q`
+  expect completed(`cd "C:\|" "a b"`, "x", :windows) == `cd "x"| "a b"`
+  expect completed(`cd "C:\|" -d " "`, "x", :windows) == `cd "x"| -d " "`
+}
+
+test "the rule is the same under each convention, wherever a later word leaves its quote open" {
   convention = each(Convention.all)
   later = each(`a b "other`, `a --to="other`, `a "`, `"a b" c" d`)
   first = each(`"my f|ile"`, `"my d|ir"/file`, `"my f|"ile`)
@@ -62,30 +90,10 @@ test "a quote that's left open in a later word only spares a word with a blank a
     == `cp "my file"| old file" ` + later
 }
 
-test "the README's lines with a stray quote" {
-  expect completed(`cp "my f|ile" a "other`, "my fig", :posix) == `cp "my fig"| a "other`
-  expect completed(`cp "my f| "old files"`, "my fig", :posix) == `cp "my fig"| "old files"`
-}
-
-test "the tail of a word can be left behind, but only in a line with an unclosed quote" {
-  expect completed(`cp "my| old file" "other`, "my fig", :posix) == `cp "my fig"| old file" "other`
-  expect completed(`cp "my| old file" dest`, "my fig", :posix) == `cp "my fig"| dest`
-  expect completed(`cp "my| old file" dest\`, "my fig", :posix) == `cp "my fig"| dest\`
-}
-
-test "marks that pair up by accident make one word, which is replaced" {
-  expect completed(`cp "my fi| "other`, "my file", :posix) == `cp "my file"|`
-}
-
-test "a quoted or escaped blank is kept, however the later marks pair up" {
-  expect completed(`cp "a| --to="b c"`, "x", :posix) == `cp "x"| --to="b c"`
-  expect completed(`cp "a| "b c"/d "e f"`, "x", :posix) == `cp "x"| "b c"/d "e f"`
-  expect completed(`cp "a| 'b"c d' e`, "x", :posix) == `cp "x"| 'b"c d' e`
-  expect completed(`cd "C:\|" "a b"`, "x", :windows) == `cd "x"| "a b"`
-  expect completed(`cp "a| b"/c d "e`, "x", :posix) == `cp "x"| b"/c d "e`
-  expect completed(`cp "a| b"/c d it's`, "x", :posix) == `cp "x"| b"/c d it's`
-  expect completed(`cp a|b\ c "d`, "x", :posix) == `cp x| b\ c "d`
-  expect completed(`cp "a|"b" c" "d`, "x", :posix) == `cp "x"| b" c" "d`
+test "and it's the same however the later words are quoted" {
+  convention = each(Convention.all)
+  later = each(`-m "fix: "`, `-d " "`, `a b "  c"`, `-c "echo 'hi"`, `--a="b" -d " "`)
+  expect completed(`run "fi| ` + later, "file", convention) == `run "file"| ` + later
 }
 
 test "a blank is one of the convention's own" {
@@ -93,27 +101,10 @@ test "a blank is one of the convention's own" {
   expect completed("cp \"a|\rb\" \"c", "x", each(:posix, :windows)) == "cp \"x\"| \"c"
 }
 
-test "a later word isn't deleted for having a blank or a mark at the edge of its quotes" {
-  convention = each(Convention.all)
-  later = each(`-m "fix: "`, `-d " "`, `a b "  c"`, `-c "echo 'hi"`, `--a="b" -d " "`)
-  expect completed(`run "fi| ` + later, "file", convention) == `run "file"| ` + later
-}
-
-test "a later word with an escape in it isn't deleted either" {
-  expect completed(`git "fi| -m "\"hi\" there"`, "x", :posix) == `git "x"| -m "\"hi\" there"`
-  expect completed(`cut "fi| my\ file -d " "`, "x", :posix) == `cut "x"| my\ file -d " "`
-  expect completed(`cp "fi| "a"" b"`, "x", :doubled) == `cp "x"| "a"" b"`
-  expect completed(`cd "C:\|" -d " "`, "x", :windows) == `cd "x"| -d " "`
-}
-
-test "an argument isn't deleted when a stray quote runs the cursor's word into it" {
-  expect completed(`git "fi| --m="fix: "`, "file", :posix) == `git "file"| --m="fix: "`
-  expect completed(`cut "fi| -d" "`, "file", :posix) == `cut "file"| -d" "`
-  expect completed(`awk 'pr| -F' ' data`, "print", :doubled) == `awk 'print'| -F' ' data`
-}
-
-test "nor is it when the cursor is just before the stray quote" {
-  expect completed(`cp |"my fi "old files"`, "new", :posix) == `cp "new"| "my fi "old files"`
+test "with no unclosed quote, the whole word is replaced, even if its marks paired up by accident" {
+  expect completed(`cp "my| old file" dest`, "my fig", :posix) == `cp "my fig"| dest`
+  expect completed(`cp "my| old file" dest\`, "my fig", :posix) == `cp "my fig"| dest\`
+  expect completed(`cp "my fi| "other`, "my file", :posix) == `cp "my file"|`
 }
 
 test "a cursor outside the line or inside a character is refused" {
