@@ -115,7 +115,7 @@ fn add_in_quote(site: Site, mark: Mark, found: Found) -> Edit {
 // Adds to a POSIX word outside any quote, or begins one.
 fn add_escaped(site: Site, found: Found) -> Edit {
   proved require has_room_to_grow(site) and site.convention is :posix and site.here.quote is none
-  claim extends_word(result, site, found)
+  claim extends_word(result, site, found) and result.replaced.end == site.cursor
 
   is_empty_word = site.here.word is none and found.addition.is_empty()
   written: Text = if is_empty_word {

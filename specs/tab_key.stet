@@ -148,18 +148,21 @@ spec fn writes_found(change: Edit, site: Site, found: Found) -> Bool {
   earlier = reading(line[..site.cursor], convention).words
   words = earlier + [site.here.prefix.bytes + found.addition.bytes]
   end = editor.past_mark(line, site.cursor, site.here.quote)
+  is_outside = found.is_done() or site.here.quote is none
   meaning.words(front, convention) == words
-    and (if found.is_done() { meaning.is_finished(reading(front, convention), convention) })
-    and if found.is_done() or site.here.quote is none or end > site.cursor {
+    and (if is_outside { meaning.is_finished(reading(front, convention), convention) })
+    and if is_outside or end > site.cursor {
       meaning.continues_with(change.new_line(line), words, line[end..], convention)
     }
 }
 
-// Whether an edit leaves the text before the cursor's word, and the new line ends with all that was
-// after the cursor, and then `ending`. Only under :posix does the word stay as it was typed.
+// Whether an edit leaves the text before the cursor, and the new line ends with all that was after
+// it, and then `ending`. Held backslashes may be written again, and so may a word that's outside
+// any quote, except under :posix.
 spec fn keeps_text(change: Edit, site: Site, ending: [u8]) -> Bool {
-  word_start = site.here.word?.span.start else site.cursor
-  start = if site.convention is :posix { site.cursor } else { word_start }
+  held = reading(site.line.bytes[..site.cursor], site.convention).held
+  is_afresh = site.convention is not :posix and site.here.quote is none
+  start = if is_afresh { site.here.word?.span.start else site.cursor } else { site.cursor - held }
   change.fits(site.line)
     and start <= change.replaced.start
     and change.new_line(site.line)[change.replaced.start..]
