@@ -56,7 +56,7 @@ pub fn Edit.apply(take self, line: Str) -> Completion {
 
   cursor = @replaced.start + @written.size
   var inserted = take @written
-  inserted.add(@gap)
+  if not @gap.is_empty() { inserted.add(@gap) }
   Completion {
     line: "{line[..@replaced.start]}{inserted}{line[@replaced.end..]}",
     cursor,
