@@ -97,7 +97,7 @@ pub fn Site.past_closing_mark(self) -> Size {
 }
 
 // The edit that a completion makes.
-pub fn replace_word(site: Site, word: Str) -> Edit {
+pub inline fn replace_word(site: Site, word: Str) -> Edit {
   claim replaces_word(result, site, word)
 
   replaced = if site.here.word is some(old_word) {

@@ -1,4 +1,5 @@
 // The one way to change a line. Completing and Tab each decide on an `Edit`, and then apply it.
+// The steps of a completion are inline, or passing the edit along would slow one in a short line.
 
 part specs/edits, proofs/edits
 
@@ -29,7 +30,12 @@ pub fn empty_at(cursor: Size) -> Edit {
 }
 
 // An edit that ends a word, and keeps it from touching what comes next.
-pub fn ending_word(line: Str, replaced: Span, take written: Text, convention: Convention) -> Edit {
+pub inline fn ending_word(
+  line: Str,
+  replaced: Span,
+  take written: Text,
+  convention: Convention,
+) -> Edit {
   proved require replaced.start <= replaced.end <= line.size
   claim result.replaced == replaced and result.written == written
   claim result.keeps_words_apart(line, convention)
@@ -48,7 +54,7 @@ pub fn Edit.is_idle(self, line: Str, cursor: Size) -> Bool {
     and line[@replaced.start..@replaced.end].strip_prefix(@written) == @gap
 }
 
-pub fn Edit.apply(take self, line: Str) -> Completion {
+pub inline fn Edit.apply(take self, line: Str) -> Completion {
   proved require @fits(line)
   claim result.line.bytes == @new_line(line) and result.cursor == @front(line).size
   claim result.line.bytes[..result.cursor] == @front(line)
