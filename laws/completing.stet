@@ -101,6 +101,7 @@ pub proof fn later_words_survive_an_open_quote(
   claim has_open_quote(now) == has_open_quote(later)
 
   positions.later_text_only_adds(line, cursor, convention)
+  prove complete(line, cursor, word, convention).replaced.end == cursor
 }
 
 // Whether there's no doubt about where the cursor's word ends. This leaves out `keeps_rest`, so
